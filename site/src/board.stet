@@ -102,3 +102,7 @@ pub fn Board.with_mark(self, wall: Int, mark: Mark) -> Board {
 
 // Whether this cell is in a bubble that has a number.
 pub fn Board.is_claimed(self, cell: Int) -> Bool { @puzzle.is_numbered(@bubble_of[cell]) }
+
+pub fn Board.is_inside_a_bubble(self, wall: Int) -> Bool {
+  @bubble_of[@puzzle.walls[wall].a] == @bubble_of[@puzzle.walls[wall].b]
+}

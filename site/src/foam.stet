@@ -1,6 +1,6 @@
 // The shape of a board: its cells, and the walls between them.
 import random
-import ./point { Point, average }
+import ./point { Point, centroid }
 import ./puzzle { Wall }
 import ./voronoi
 
@@ -11,7 +11,7 @@ const shortest_wall = 0.34
 // A line between two of the foam's corners.
 pub data Edge { from: Int, to: Int }
 
-// A foam fills the circle of radius 1. Each cell lists its corners clockwise, and `edges` says
+// A foam fits the square from -1 to 1. Each cell lists its corners clockwise, and `edges` says
 // where each of the `walls` stands.
 pub data Foam {
   corners: List<Point>,
@@ -30,7 +30,7 @@ pub fn Foam.new(cell_count: Size, seed: Int) -> Foam {
   }
 
   foam.find_walls()
-  foam.fit_to_circle()
+  foam.fit_to_square()
   foam
 }
 
@@ -70,9 +70,14 @@ fn Foam.find_walls(edit self) {
   }
 }
 
-fn Foam.fit_to_circle(edit self) {
-  scale = 1.0 / (@corners.map(corner => corner.length()).max() else 1.0)
-  @corners = @corners.map(corner => corner.times(scale))
+fn Foam.fit_to_square(edit self) {
+  used = @cells.flat_map(cell => cell).map(corner => @corners[corner])
+  xs = used.map(corner => corner.x).sorted()
+  ys = used.map(corner => corner.y).sorted()
+  top_left = Point { x: xs[0], y: ys[0] }
+  middle = top_left.toward(Point { x: xs[xs.size - 1], y: ys[ys.size - 1] }, 0.5)
+  scale = 1.0 / max(middle.x - top_left.x, middle.y - top_left.y)
+  @corners = @corners.map(corner => corner.minus(middle).times(scale))
   @cell_width *= scale
 }
 
@@ -86,7 +91,7 @@ fn Foam.length_of(self, edge: Edge) -> F64 { @corners[edge.from].distance_to(@co
 
 pub fn Foam.polygon(self, cell: Int) -> List<Point> { @cells[cell].map(corner => @corners[corner]) }
 
-pub fn Foam.center(self, cell: Int) -> Point { average(@polygon(cell)) }
+pub fn Foam.center(self, cell: Int) -> Point { centroid(@polygon(cell)) }
 
 pub fn Foam.ends(self, wall: Int) -> (Point, Point) {
   (@corners[@edges[wall].from], @corners[@edges[wall].to])

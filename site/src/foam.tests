@@ -29,5 +29,5 @@ test "every wall and every cell can be pointed at" {
     expect foam.cell_at(foam.center(cell)) == cell and foam.wall_near(foam.center(cell)) is none
   }
 
-  expect foam.cell_at(Point { x: 0.8, y: 0.8 }) is none
+  expect foam.cell_at(Point { x: 1.0, y: 1.0 }) is none
 }

@@ -13,6 +13,9 @@ pub fn Point.dot(self, other: Point) -> F64 { @x * other.x + @y * other.y }
 pub fn Point.length(self) -> F64 { @dot(self).sqrt() }
 pub fn Point.distance_to(self, other: Point) -> F64 { @minus(other).length() }
 
+// A quarter turn clockwise on the screen.
+pub fn Point.turned(self) -> Point { Point { x: -@y, y: @x } }
+
 // The point that's this share of the way to `other`.
 pub fn Point.toward(self, other: Point, share: F64) -> Point {
   @plus(other.minus(self).times(share))
@@ -51,9 +54,21 @@ pub fn area(polygon: [Point]) -> F64 {
   doubled / 2.0
 }
 
+// A polygon's center of mass.
+pub fn centroid(polygon: [Point]) -> Point {
+  var total = Point {}
+  for i, from in polygon {
+    slice = [Point {}, from, polygon[(i + 1) % polygon.size]]
+    total = total.plus(average(slice).times(area(slice)))
+  }
+
+  total.times(1.0 / area(polygon))
+}
+
 test "a right triangle is measured correctly" {
   triangle = [Point {}, Point { x: 6.0 }, Point { y: 3.0 }]
   expect area(triangle) == 9.0 and average(triangle) == Point { x: 2.0, y: 1.0 }
+  expect centroid(triangle + [Point { y: 1.0 }]).distance_to(average(triangle)) < 1e-9
   expect Point { x: 1.0, y: 2.0 }.is_inside(triangle)
   expect not Point { x: 3.0, y: 2.0 }.is_inside(triangle)
   expect Point { x: 9.0, y: 1.0 }.nearest_on_line(triangle[0], triangle[1]) == triangle[1]

@@ -2,8 +2,8 @@
 import ./puzzle { Puzzle }
 
 // A set of numbered bubbles, with a bit for each position in `Survey.homes`.
-pub type Bubbles = u32
-pub const most_bubbles = 32
+pub type Bubbles = u64
+pub const most_bubbles = 64
 
 // The facts about a puzzle that reasoning looks up again and again. `homes` has the numbered cells.
 pub data Survey { homes: List<Int>, numbers: List<Int>, beside: List<List<Int>> }
@@ -21,13 +21,13 @@ pub fn Survey.new(puzzle: Puzzle) -> Survey {
   }
 }
 
-pub fn only(bubble: Int) -> Bubbles { u32(1) << bubble }
+pub fn only(bubble: Int) -> Bubbles { u64(1) << bubble }
 
 pub fn is_decided(options: Bubbles) -> Bool { options.count_ones() == 1 }
 
 // Leaves each cell just those of its options that can get to it from their number.
 pub fn Survey.within_reach(self, options: [Bubbles]) -> List<Bubbles> {
-  var reached = List.filled(options.size, u32(0))
+  var reached = List.filled(options.size, u64(0))
   for bubble, home in @homes { reached[home] = only(bubble) }
   var is_spreading = true
   while is_spreading {

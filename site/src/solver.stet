@@ -46,7 +46,7 @@ fn step_at(survey: Survey, options: [Bubbles], cell: Int) -> Step? {
 }
 
 fn options_given(survey: Survey, bubble_of: [Int]) -> List<Bubbles> {
-  survey.within_reach(bubble_of.map(name => survey.homes.find(name).map(only) else u32.max_value()))
+  survey.within_reach(bubble_of.map(name => survey.homes.find(name).map(only) else u64.max_value()))
 }
 
 fn forced_bubble(survey: Survey, options: [Bubbles], cell: Int) -> Int? {

@@ -1,0 +1,55 @@
+// Draws a foam that's being played.
+import browser
+import ./board { Board }
+import ./film { Film, Skin }
+import ./foam { Foam }
+import ./neighbors
+import ./paint { Pen }
+import ./soap { Soap }
+
+pub fn draw_board(pen: Pen, foam: Foam, board: Board) {
+  film = Film(foam, board.bubble_of)
+  for skin in film.skins { draw_skin(pen, film, skin, board) }
+  for wall in 0..foam.walls.size { draw_wall(pen, foam, board, wall) }
+  for skin in film.skins {
+    number = board.puzzle.numbers[skin.bubble] else continue
+    settled = neighbors.settled(board, skin.bubble).size
+    soap.draw_tally(pen, skin.label, number, settled, foam.cell_width)
+    soap.draw_number(pen, skin.label, number, foam.cell_width)
+  }
+}
+
+pub fn soap_of(board: Board, bubble: Int) -> Soap {
+  if not board.puzzle.is_numbered(bubble) { return soap.blank_soap }
+  if neighbors.is_crowded(board, bubble) { return soap.crowded_soap }
+  Soap { hue: paint.hue_of(board.puzzle, bubble) }
+}
+
+fn draw_skin(pen: Pen, film: Film, skin: Skin, board: Board) {
+  is_merged = board.bubble_of.count(bubble => bubble == skin.bubble) > 1
+  if is_merged or board.is_claimed(skin.bubble) {
+    soap.draw_bubble(pen, film.outlines(skin), soap_of(board, skin.bubble), film.cell_width)
+  } else {
+    paint.soft_shape(pen, film.outlines(skin), film.cell_width * 0.03)
+    paint.fill(pen, "rgb(170 200 255 / 0.09)")
+  }
+}
+
+fn draw_wall(pen: Pen, foam: Foam, board: Board, wall: Int) {
+  (from, to) = foam.ends(wall)
+  match board.marks[wall] {
+    :kept => {
+      paint.line(pen, from, to)
+      paint.stroke(pen, "white", foam.cell_width * 0.06)
+    }
+    // A popped wall leaves a few droplets, which show where to tap to put it back.
+    :popped => for share in [0.3, 0.5, 0.7] {
+      paint.circle(pen, from.toward(to, share), foam.cell_width * 0.012)
+      paint.fill(pen, "rgb(255 255 255 / 0.35)")
+    }
+    :faint => if not board.is_inside_a_bubble(wall) {
+      paint.line(pen, from, to)
+      paint.stroke(pen, "rgb(170 200 255 / 0.42)", foam.cell_width * 0.014)
+    }
+  }
+}
