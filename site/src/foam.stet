@@ -110,10 +110,10 @@ pub fn Foam.cell_at(self, place: Point) -> Int? {
   none
 }
 
-// The nearest wall, if it's near enough that a tap here was meant for it.
-pub fn Foam.wall_near(self, place: Point) -> Int? {
+// The nearest wall, if there's one within this share of a cell's width. The default suits a tap.
+pub fn Foam.wall_near(self, place: Point, within: F64 = 0.22) -> Int? {
   var nearest: Int? = none
-  var reach = @cell_width * 0.22
+  var reach = @cell_width * within
   for wall in 0..@walls.size {
     (from, to) = @ends(wall)
     distance = place.distance_to(place.nearest_on_line(from, to))

@@ -1,0 +1,84 @@
+// One press of a finger or a mouse button. It works on a board of its own, so it can be abandoned,
+// or kept as a single step to undo.
+import ./board { Board, Refusal }
+import ./foam { Foam }
+import ./moves { Tool }
+import ./point { Point }
+
+// These are shares of a cell's width.
+const tap_slack = 0.2
+const sample_gap = 0.05
+const wall_margin = 0.08
+const keep_reach = 0.16
+
+pub type Gesture {
+  tool: Tool,
+  // Where the pointer was last seen. Until a drag begins, that's where it went down.
+  place: Point,
+  // The cell whose bubble a drag grows.
+  source: Int?,
+  is_drag: Bool = false,
+  pub readonly board: Board,
+  // Why the latest thing that it tried wasn't allowed.
+  pub readonly refusal: Refusal? = none,
+}
+
+pub fn Gesture.new(foam: Foam, board: Board, tool: Tool, place: Point) -> Gesture {
+  Gesture { tool, place, source: foam.cell_at(place), board }
+}
+
+pub fn Gesture.move_to(edit self, foam: Foam, place: Point) {
+  distance = @place.distance_to(place) / foam.cell_width
+  if not @is_drag and distance < tap_slack { return }
+  @is_drag = true
+
+  // A quick hand can cross several cells between two events.
+  samples = (distance / sample_gap).ceil().to_int_clamped(1, 1000)
+  for sample in 0..=samples {
+    @drag_over(foam, @place.toward(place, F64(sample) / F64(samples))) catch refusal {
+      @refusal = refusal
+    }
+  }
+
+  @place = place
+}
+
+pub fn Gesture.lift(edit self, foam: Foam) {
+  if not @is_drag {
+    @tap(foam) catch refusal { @refusal = refusal }
+  }
+}
+
+fn Gesture.tap(edit self, foam: Foam) {
+  if foam.wall_near(@place) is some(wall) {
+    @board = moves.toggle(@board, wall, @tool)
+  } else if @tool == :pop and @source is some(cell) {
+    @board = moves.release(@board, cell)
+  }
+}
+
+fn Gesture.drag_over(edit self, foam: Foam, place: Point) {
+  match @tool {
+    :pop => @blow_toward(foam, place)
+    :keep => @keep_walls_at(foam, place)
+  }
+}
+
+fn Gesture.blow_toward(edit self, foam: Foam, place: Point) {
+  // Brushing past a corner isn't entering its cell.
+  if foam.wall_near(place, within: wall_margin) is not none { return }
+  cell = foam.cell_at(place) else return
+  source = @source else cell
+  @source = source
+  @board = moves.blow(@board, source, cell)
+  @refusal = none
+}
+
+fn Gesture.keep_walls_at(edit self, foam: Foam, place: Point) {
+  for wall in 0..foam.walls.size {
+    is_open = @board.marks[wall] == :faint and not @board.is_inside_a_bubble(wall)
+    if is_open and foam.middle(wall).distance_to(place) < keep_reach * foam.cell_width {
+      @board = @board.with_mark(wall, :kept)
+    }
+  }
+}

@@ -1,0 +1,57 @@
+// The things that a player can do to a board. Each fails with a Refusal if it would break a rule.
+import ./board { Board, Mark, Refusal }
+
+pub table Tool | mark: Mark {
+  pop          | :popped
+  keep         | :kept
+}
+
+pub fn Tool.other(self) -> Tool {
+  if self == :pop { :keep } else { :pop }
+}
+
+// Gives a wall the tool's mark, or makes it faint again if it has that already.
+pub fn toggle(board: Board, wall: Int, tool: Tool) -> Board {
+  mark = board.marks[wall]
+
+  // A wall that a bubble has flowed round is gone already. Leaving it unmarked means that putting
+  // back any popped wall splits the bubble.
+  if tool == :pop and mark == :faint and board.is_inside_a_bubble(wall) { return board }
+  board.with_mark(wall, if mark == tool.mark { :faint } else { tool.mark })
+}
+
+// Grows the bubble that `source` is in by one cell, if there's a faint wall between them. A
+// numbered bubble can take a blank cell from another.
+pub fn blow(board: Board, source: Int, cell: Int) -> Board {
+  if board.bubble_of[source] == board.bubble_of[cell] { return board }
+  wall = way_in(board, board.bubble_of[source], cell) else return board
+  is_contested = board.is_claimed(source) and board.is_claimed(cell)
+  (if is_contested { release(board, cell) } else { board }).with_mark(wall, :popped)
+}
+
+fn way_in(board: Board, bubble: Int, cell: Int) -> Int? {
+  for i, wall in board.puzzle.walls {
+    other = wall.across_from(cell) else continue
+    if board.bubble_of[other] == bubble and board.marks[i] == :faint { return i }
+  }
+
+  none
+}
+
+// Takes a blank cell out of its bubble. The rest stays in one piece if it can.
+pub fn release(board: Board, cell: Int) -> Board {
+  if board.puzzle.is_numbered(cell) { return board }
+  var rest = board
+  for i, wall in board.puzzle.walls {
+    if board.marks[i] == :popped and wall.across_from(cell) is not none {
+      rest = rest.with_mark(i, :faint)
+    }
+  }
+
+  for i, wall in board.puzzle.walls {
+    is_torn = board.is_inside_a_bubble(i) and not rest.is_inside_a_bubble(i)
+    if is_torn and wall.across_from(cell) is none { rest = rest.with_mark(i, :popped) }
+  }
+
+  rest
+}
