@@ -1,6 +1,15 @@
 @import "stet/look";
 
-@palette { color: #5fd4e8 }
+@palette { color: #5fd4e8; gray: cool }
+
+:root {
+  --radius: 12px;
+  --font-size: 16px;
+  --font-heading: ui-rounded, system-ui, sans-serif;
+  --glass: rgb(170 200 255 / 0.06);
+  --glass-edge: 1px solid rgb(170 200 255 / 0.14);
+  --quiet: #a3b3d4;
+}
 
 body {
   min-height: 100dvh;
@@ -10,5 +19,64 @@ body {
     #080d1c;
 }
 
-canvas { display: block; aspect-ratio: 1 }
-#foam { width: 42rem }
+canvas { display: block; width: 100%; aspect-ratio: 1 }
+
+.game {
+  display: grid;
+  grid-template:
+    "stage header" auto
+    "stage advice" auto
+    "stage network" 1fr / minmax(0, max(100dvh - 8rem, 24rem)) 23rem;
+  gap: 1rem clamp(1.5rem, 5vw, 5rem);
+  justify-content: center;
+  min-height: 100dvh;
+  padding: 1.25rem 1.5rem;
+}
+
+.game > header {
+  grid-area: header;
+  display: flex;
+  flex-wrap: wrap;
+  align-items: center;
+  gap: 0.25rem;
+}
+
+h1 {
+  width: 100%;
+  font-size: clamp(1.15rem, 5.4vw, 1.45rem);
+  background: linear-gradient(100deg, #8ff0dc, #8ccbff 40%, #d9b0ff 75%, #ffc9e6);
+  background-clip: text;
+  color: transparent;
+}
+
+.place { flex: 1; color: var(--quiet); font-size: 0.9rem }
+
+.stage { grid-area: stage; align-self: center; display: grid; justify-items: center; gap: 0.25rem }
+
+#foam {
+  max-width: max(100dvh - 9.5rem, 16rem);
+  cursor: pointer;
+  touch-action: none;
+  user-select: none;
+  -webkit-tap-highlight-color: transparent;
+}
+
+/* It has room for its longest message, so that the buttons below never move under a finger. */
+#status { height: 3.5rem; align-content: center; line-height: 1.25; text-align: center; text-wrap: balance }
+#status.trouble { color: #ffa3a3 }
+
+.toolbar { display: flex; align-items: center; gap: 0.4rem }
+.toolbar button { min-height: 2.5rem; min-width: 2.5rem }
+.toolbar .segmented { background: var(--glass); border: var(--glass-edge) }
+.toolbar [aria-pressed="true"] { background: #d6e8ff; color: #0a1022 }
+
+@media (max-width: 52rem) {
+  .game {
+    grid-template: "header" "advice" "stage" "network" 1fr / minmax(0, 36rem);
+    gap: 0.75rem;
+    padding: 0.75rem;
+  }
+
+  #status { font-size: 0.875rem }
+  .toolbar { gap: 0.1rem }
+}

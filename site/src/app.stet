@@ -1,18 +1,35 @@
-import browser
-import ./board { Board }
+import widgets/tooltips { Tooltips }
 import ./catalog
-import ./foam_picture
-import ./paint
-
-fn draw(canvas: HTMLCanvasElement) {
-  pen = paint.fresh_pen(canvas) else return
-  level = catalog.load(21)
-  foam_picture.draw_board(pen, level.foam, Board(level.puzzle))
-}
+import ./foam_view { FoamView }
+import ./game
+import ./status
+import ./toolbar { Toolbar }
 
 view Page() {
   <main class="game">
-    <h1>"Counting Bubble Neighbors"</h1>
-    <canvas id="foam" role="img" aria-label="Foam" on.mount={draw(element)}></canvas>
+    <header>
+      <h1>"Counting Bubble Neighbors"</h1>
+      <p class="place">
+        "Foam {game.number} of {catalog.foam_count} · {catalog.chapter_of(game.number).title}"
+      </p>
+    </header>
+    <section class="stage" aria-label="Board">
+      <FoamView/>
+      <StatusLine/>
+      <Toolbar/>
+    </section>
+    <Tooltips/>
   </main>
+}
+
+view StatusLine() {
+  live is_trouble = game.refusal is not none or not status.crowded_bubbles(game.shown).is_empty()
+
+  <p id="status" role="status" class.trouble={@is_trouble}>
+    if game.refusal is some(refusal) {
+      {status.explain(refusal)}
+    } else {
+      {status.describe(game.shown)}
+    }
+  </p>
 }

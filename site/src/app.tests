@@ -1,8 +1,77 @@
-import test_tabs { css, open_tab }
+// The first foam is a 3 (cell 4) in a ring of 1s (cells 0, 1 and 3) and blanks, in the order
+// 0, 6, 1, 2, 3, 5.
+import test_tabs { css }
+import ./playing { play }
 
-test "the page draws a foam" with test_tabs {
-  tab = open_tab("/")
-  middle = tab.bounding_box(css("#foam")).width / 2.0
-  expect tab.color_at(css("#foam"), middle, middle).a > 0
-  expect tab.color_at(css("#foam"), 2.0, 2.0).a == 0
+with test_tabs
+
+test "dragging from the 3 through the blank cells solves the first foam" {
+  player = play(1)
+  expect player.status() == "3 cells still need a number."
+  player.drag([4, 2, 4, 5])
+  expect player.status() == "1 cell still needs a number."
+  player.click(player.wall(4, 6))
+  expect player.status() == "All 4 bubbles have just the neighbors they wanted."
+
+  // A stray tap doesn't spoil it.
+  player.click(player.cell(6))
+  expect player.status() == "All 4 bubbles have just the neighbors they wanted."
+}
+
+test "a crowded bubble is red until the cell is let go" {
+  player = play(1)
+  player.drag([0, 5])
+  expect player.status() == "The red 1 and 1 are crowded: they touch too many bubbles."
+  expect [0, 1, 3, 4].filter(cell => player.soap(cell).r > 2 * player.soap(cell).g) == [0, 3]
+  player.click(player.cell(5))
+  expect player.status() == "3 cells still need a number."
+  expect player.soap(0).r < 2 * player.soap(0).g
+}
+
+test "a wall between two numbers won't pop" {
+  player = play(1)
+  player.click(player.wall(0, 4))
+  expect player.status() == "That wall has to stay: a bubble holds only one number."
+  expect player.tab.is_disabled("Undo")
+}
+
+test "a kept wall is drawn solid, and stops a drag" {
+  player = play(1)
+  expect player.color(player.wall(4, 5)).a < 200
+  player.tab.click("Keep")
+  player.click(player.wall(4, 5))
+  player.tab.click("Pop")
+  player.point_at(player.wall(4, 6))
+  player.tab.right_click(css("#foam"))
+  player.drag([4, 5, 4, 6, 4, 2])
+  expect player.status() == "2 cells still need a number."
+  expect player.color(player.wall(4, 5)).a == 255 and player.color(player.wall(4, 6)).a == 255
+}
+
+test "a whole drag is one step to undo, and so is starting over" {
+  player = play(1)
+  player.drag([4, 2, 4, 5])
+  player.tab.click("Undo")
+  expect player.status() == "3 cells still need a number." and player.tab.is_disabled("Undo")
+  player.tab.click("Redo")
+  player.tab.click("Start over")
+  expect player.status() == "3 cells still need a number."
+  player.tab.click("Undo")
+  expect player.status() == "1 cell still needs a number."
+}
+
+test "an interrupted touch changes nothing, and a second finger is ignored" {
+  player = play(1)
+  (tab, foam) = (player.tab, css("#foam"))
+  (from, to, stray) =
+    (player.pixel(player.cell(4)), player.pixel(player.cell(5)), player.pixel(player.wall(4, 6)))
+  tab.finger_down(foam, from.x, from.y)
+  tab.finger_move(foam, to.x, to.y)
+  tab.finger_down(foam, stray.x, stray.y, finger: 2)
+  tab.finger_up(finger: 2)
+  expect player.status() == "2 cells still need a number."
+  tab.cancel_touch()
+  expect player.status() == "3 cells still need a number." and tab.is_disabled("Undo")
+  player.drag([4, 5])
+  expect player.status() == "2 cells still need a number."
 }

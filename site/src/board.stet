@@ -81,7 +81,7 @@ pub fn Board.marked(puzzle: Puzzle, marks: [Mark]) -> Board {
     }
   }
 
-  Board { puzzle, marks, bubble_of }
+  Board { puzzle: copy puzzle, marks, bubble_of }
 }
 
 // Makes two bubbles one, under the name of the one that has a number.

@@ -41,7 +41,7 @@ fn way_in(board: Board, bubble: Int, cell: Int) -> Int? {
 // Takes a blank cell out of its bubble. The rest stays in one piece if it can.
 pub fn release(board: Board, cell: Int) -> Board {
   if board.puzzle.is_numbered(cell) { return board }
-  var rest = board
+  var rest = copy board
   for i, wall in board.puzzle.walls {
     if board.marks[i] == :popped and wall.across_from(cell) is not none {
       rest = rest.with_mark(i, :faint)

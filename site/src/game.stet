@@ -1,0 +1,81 @@
+// The foam that's being played, and every way to change it.
+import router
+import extra/undo { History }
+import ./board { Board, Refusal }
+import ./catalog { FoamNumber }
+import ./gesture { Gesture }
+import ./moves { Tool }
+import ./neighbors
+import ./point { Point }
+
+pub var number: FoamNumber = number_in_address() else 1
+pub live level = catalog.load(@number)
+pub var tool = Tool.pop
+
+// Why the last thing that the player tried wasn't allowed.
+pub var refusal: Refusal? = none
+
+var committed = Board(@level.puzzle)
+var press: Gesture? = none
+var history = History<Board>.new()
+
+// The board as it would be if the player let go now.
+pub live shown = @press?.board else @committed
+pub live is_solved = neighbors.is_solved(@committed)
+pub live is_untouched = @committed.marks.all(mark => mark == :faint)
+pub live can_undo = @history.can_undo()
+pub live can_redo = @history.can_redo()
+
+fn number_in_address() -> FoamNumber? { FoamNumber.of(try router.query("foam")?.to_int()) }
+
+pub fn choose_tool(chosen: Tool) { @tool = chosen }
+
+pub fn press_at(place: Point, with_other_tool: Bool) {
+  if @is_solved { return }
+  @press =
+    Gesture(@level.foam, @committed, if with_other_tool { @tool.other() } else { @tool }, place)
+}
+
+pub fn drag_to(place: Point) {
+  var moved = @press else return
+  moved.move_to(@level.foam, place)
+  @refusal = moved.refusal
+  @press = moved
+}
+
+pub fn lift() {
+  var ended = @press.take() else return
+  ended.lift(@level.foam)
+  commit(ended.board)
+  @refusal = ended.refusal
+}
+
+pub fn cancel_press() {
+  @press = none
+  @refusal = none
+}
+
+pub fn undo() {
+  @history.undo(edit @committed)
+  after_change()
+}
+
+pub fn redo() {
+  @history.redo(edit @committed)
+  after_change()
+}
+
+pub fn start_over() { commit(Board(@level.puzzle)) }
+
+fn commit(next: Board) {
+  cancel_press()
+  if next == @committed { return }
+  @history.record(@committed)
+  @committed = next
+  after_change()
+}
+
+fn after_change() {
+  // A press that began on the old board would bring that back when it ended.
+  cancel_press()
+}

@@ -1,0 +1,65 @@
+// Steps for page tests, which speak of cells and walls where a tab needs pixels.
+import test_tabs { BrowserTab, TestColor, css, open_tab, wait }
+import ./catalog { FoamNumber }
+import ./grids { wall_between }
+import ./level { Level }
+import ./point { Point }
+
+pub data Player { tab: BrowserTab, level: Level }
+
+pub fn play(number: FoamNumber) -> Player {
+  tab = open_tab("/?foam={number}")
+  tab.set_frame_rate(5)
+  Player { tab, level: catalog.load(number) }
+}
+
+pub fn Player.pixel(self, place: Point, canvas: Str = "#foam") -> Point {
+  half = @tab.bounding_box(css(canvas)).width / 2.0
+  place.times(half / 1.04).plus(Point { x: half, y: half })
+}
+
+pub fn Player.cell(self, cell: Int) -> Point { @level.foam.center(cell) }
+
+pub fn Player.wall(self, a: Int, b: Int) -> Point {
+  @level.foam.middle(wall_between(@level.puzzle, a, b))
+}
+
+pub fn Player.point_at(self, place: Point) {
+  pixel = @pixel(place)
+  @tab.point_at(css("#foam"), pixel.x, pixel.y)
+}
+
+pub fn Player.click(self, place: Point) {
+  @point_at(place)
+  @tab.pointer_down()
+  @tab.pointer_up()
+}
+
+// Drags through these cells, and doesn't let go.
+pub fn Player.hold(self, cells: [Int]) {
+  @point_at(@cell(cells[0]))
+  @tab.pointer_down()
+  for i in 1..cells.size {
+    @point_at(@wall(cells[i - 1], cells[i]))
+    @point_at(@cell(cells[i]))
+  }
+}
+
+pub fn Player.drag(self, cells: [Int]) {
+  @hold(cells)
+  @tab.pointer_up()
+}
+
+pub fn Player.status(self) -> Text { @tab.texts(css("#status"))[0] }
+
+// The color at a place, once any animation has died down.
+pub fn Player.color(self, place: Point, canvas: Str = "#foam") -> TestColor {
+  wait(1s)
+  pixel = @pixel(place, canvas: canvas)
+  @tab.color_at(css(canvas), pixel.x, pixel.y)
+}
+
+// The color of a cell, between its number and its ring of dots.
+pub fn Player.soap(self, cell: Int) -> TestColor {
+  @color(@cell(cell).plus(Point { x: @level.foam.cell_width * 0.17 }))
+}

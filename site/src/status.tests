@@ -1,0 +1,11 @@
+import ./grids { played }
+
+expect describe(played("1..1", popped: [(1, 2)])) == "2 cells still need a number."
+expect describe(played("1.1")) == "1 cell still needs a number."
+expect describe(played("111.")) == "The red 1 is crowded: it touches 2 different bubbles."
+expect describe(played("121/232")) == "The red 1, 1 and 2 are crowded: they touch too many bubbles."
+
+expect describe(played("131"))
+  == "Every cell is taken, but the 3 with unlit dots has too few neighbors."
+
+expect describe(played("121")) == "All 3 bubbles have just the neighbors they wanted."

@@ -1,0 +1,43 @@
+// The buttons under the foam.
+import icons { Icon }
+import ./game
+
+pub view Toolbar() {
+  <div class="toolbar">
+    <div class="segmented" role="group" aria-label="Tool">
+      <button aria-pressed={game.tool == :pop} on.click={game.choose_tool(:pop)}>
+        <Icon name={icons.sparkle}/>"Pop"
+      </button>
+      <button aria-pressed={game.tool == :keep} on.click={game.choose_tool(:keep)}>
+        <Icon name={icons.slash}/>"Keep"
+      </button>
+    </div>
+    <button
+      class="ghost icon"
+      aria-label="Undo"
+      data-tip="Undo"
+      disabled={not game.can_undo}
+      on.click={game.undo()}
+    >
+      <Icon name={icons.undo_2}/>
+    </button>
+    <button
+      class="ghost icon"
+      aria-label="Redo"
+      data-tip="Redo"
+      disabled={not game.can_redo}
+      on.click={game.redo()}
+    >
+      <Icon name={icons.redo_2}/>
+    </button>
+    <button
+      class="ghost icon"
+      aria-label="Start over"
+      data-tip="Start over"
+      disabled={game.is_untouched}
+      on.click={game.start_over()}
+    >
+      <Icon name={icons.rotate_ccw}/>
+    </button>
+  </div>
+}
