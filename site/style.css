@@ -70,6 +70,14 @@ h1 {
 .toolbar .segmented { background: var(--glass); border: var(--glass-edge) }
 .toolbar [aria-pressed="true"] { background: #d6e8ff; color: #0a1022 }
 
+.panel { padding: 0.9rem 1.1rem; border: var(--glass-edge); border-radius: 1.25rem; background: var(--glass) }
+.panel h2 { font-size: 1rem }
+
+.network { grid-area: network; align-self: start }
+.network header { display: flex; justify-content: space-between; align-items: baseline }
+.network p { color: var(--quiet); font-size: 0.85rem; font-variant-numeric: tabular-nums }
+#network { max-width: max(100dvh - 27rem, 15rem); margin: 0.5rem auto 0 }
+
 @media (max-width: 52rem) {
   .game {
     grid-template: "header" "advice" "stage" "network" 1fr / minmax(0, 36rem);

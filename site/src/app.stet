@@ -2,6 +2,7 @@ import widgets/tooltips { Tooltips }
 import ./catalog
 import ./foam_view { FoamView }
 import ./game
+import ./network_view { NetworkView }
 import ./status
 import ./toolbar { Toolbar }
 
@@ -18,6 +19,7 @@ view Page() {
       <StatusLine/>
       <Toolbar/>
     </section>
+    <NetworkView/>
     <Tooltips/>
   </main>
 }

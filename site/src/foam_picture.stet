@@ -3,13 +3,15 @@ import browser
 import ./board { Board }
 import ./film { Film, Skin }
 import ./foam { Foam }
+import ./level { Level }
 import ./neighbors
 import ./paint { Pen }
 import ./soap { Soap }
 
-pub fn draw_board(pen: Pen, foam: Foam, board: Board) {
+pub fn draw_board(pen: Pen, level: Level, board: Board) {
+  foam = level.foam
   film = Film(foam, board.bubble_of)
-  for skin in film.skins { draw_skin(pen, film, skin, board) }
+  for skin in film.skins { draw_skin(pen, level, film, skin, board) }
   for wall in 0..foam.walls.size { draw_wall(pen, foam, board, wall) }
   for skin in film.skins {
     number = board.puzzle.numbers[skin.bubble] else continue
@@ -19,19 +21,19 @@ pub fn draw_board(pen: Pen, foam: Foam, board: Board) {
   }
 }
 
-pub fn soap_of(board: Board, bubble: Int) -> Soap {
+pub fn soap_of(level: Level, board: Board, bubble: Int) -> Soap {
   if not board.puzzle.is_numbered(bubble) { return soap.blank_soap }
   if neighbors.is_crowded(board, bubble) { return soap.crowded_soap }
-  Soap { hue: paint.hue_of(board.puzzle, bubble) }
+  Soap { hue: level.hues[bubble] }
 }
 
-fn draw_skin(pen: Pen, film: Film, skin: Skin, board: Board) {
+fn draw_skin(pen: Pen, level: Level, film: Film, skin: Skin, board: Board) {
   is_merged = board.bubble_of.count(bubble => bubble == skin.bubble) > 1
   if is_merged or board.is_claimed(skin.bubble) {
-    soap.draw_bubble(pen, film.outlines(skin), soap_of(board, skin.bubble), film.cell_width)
+    soap.draw_bubble(pen, film.outlines(skin), soap_of(level, board, skin.bubble), film.cell_width)
   } else {
     paint.soft_shape(pen, film.outlines(skin), film.cell_width * 0.03)
-    paint.fill(pen, "rgb(170 200 255 / 0.09)")
+    paint.fill(pen, "rgb(170 200 255 / 0.11)")
   }
 }
 

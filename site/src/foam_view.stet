@@ -25,7 +25,7 @@ pub view FoamView() {
 
     await next_draw()
     pen = paint.fresh_pen(document.element("canvas#foam")) else return
-    foam_picture.draw_board(pen, game.level.foam, game.shown)
+    foam_picture.draw_board(pen, game.level, game.shown)
   }
 
   fn begin(event: PointerEvent) {

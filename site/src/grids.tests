@@ -1,6 +1,7 @@
 // Puzzles on a square grid, which are easy to work out by hand.
 import ./board { Board, Mark }
 import ./puzzle { Puzzle, Wall }
+import ./solver
 
 // Reads rows such as "1./.1", where a dot is a blank cell. Cells are counted across and then down.
 pub fn grid(picture: Str) -> Puzzle {
@@ -26,4 +27,14 @@ pub fn played(picture: Str, popped: [(Int, Int)] = [], kept: [(Int, Int)] = []) 
   for (a, b) in popped { marks[wall_between(puzzle, a, b)] = :popped }
   for (a, b) in kept { marks[wall_between(puzzle, a, b)] = :kept }
   Board.marked(puzzle, marks)
+}
+
+// A puzzle with every wall inside its solution's bubbles popped.
+pub fn solved(puzzle: Puzzle) -> Board {
+  owner = solver.solve(puzzle) else panic("that puzzle has no solution")
+  Board.marked(puzzle, puzzle.walls.map(wall => if owner[wall.a] == owner[wall.b] {
+    Mark.popped
+  } else {
+    Mark.faint
+  }))
 }

@@ -1,5 +1,6 @@
 // A puzzle together with the foam that it's played on.
 import ./foam { Foam }
+import ./hues
 import ./puzzle { Puzzle }
 
 const radix = 36
@@ -8,7 +9,7 @@ const radix = 36
 // others, where the letters go on from 9.
 pub data Recipe { seed: Int, numbers: Text }
 
-pub data Level { foam: Foam, puzzle: Puzzle }
+pub data Level { foam: Foam, puzzle: Puzzle, hues: Map<Int, F64> }
 
 pub fn Recipe.new(seed: Int, numbers: Str) -> Recipe { Recipe { seed, numbers } }
 
@@ -19,7 +20,8 @@ pub fn Recipe.for_puzzle(seed: Int, puzzle: Puzzle) -> Recipe {
 pub fn Level.new(recipe: Recipe) -> Level {
   numbers = recipe.numbers.bytes.map(byte => byte.to_digit(radix).map(digit => Int(digit)))
   foam = Foam(numbers.size, recipe.seed)
-  Level { foam, puzzle: Puzzle { numbers, walls: foam.walls } }
+  puzzle = Puzzle { numbers, walls: foam.walls }
+  Level { foam, puzzle, hues: hues.choose(foam, puzzle) }
 }
 
 test "a recipe reads back as it was written" {

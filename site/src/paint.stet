@@ -3,7 +3,6 @@
 import browser
 import math { tau }
 import ./point { Point }
-import ./puzzle { Puzzle }
 
 // How far it is from the middle of a canvas to its edge.
 pub const half_view = 1.04
@@ -26,12 +25,6 @@ pub fn fresh_pen(canvas: HTMLCanvasElement) -> Pen? {
   pen.line_cap = :round
   pen.line_join = :round
   pen
-}
-
-// The hues leave out red, which is kept for bubbles that are crowded.
-pub fn hue_of(puzzle: Puzzle, bubble: Int) -> F64 {
-  rank = puzzle.numbers[..bubble].count(number => number is not none)
-  85.0 + (F64(rank) * 0.618 + 0.5).floor_mod(1.0) * 245.0
 }
 
 pub fn tint(lightness: F64, chroma: F64, hue: F64, alpha: F64 = 1.0) -> Text {

@@ -4,6 +4,7 @@ import ./catalog { FoamNumber }
 import ./grids { wall_between }
 import ./level { Level }
 import ./point { Point }
+import ./solver
 
 pub data Player { tab: BrowserTab, level: Level }
 
@@ -62,4 +63,16 @@ pub fn Player.color(self, place: Point, canvas: Str = "#foam") -> TestColor {
 // The color of a cell, between its number and its ring of dots.
 pub fn Player.soap(self, cell: Int) -> TestColor {
   @color(@cell(cell).plus(Point { x: @level.foam.cell_width * 0.17 }))
+}
+
+// Pops the walls for the solver's first `count` steps, or for all of them.
+pub fn Player.solve(self, count: Int = 100) {
+  var owner = @level.puzzle.cells()
+  for _ in 0..count {
+    step = solver.steps(@level.puzzle, owner).first() else return
+    beside = @level.puzzle.walls.filter_map(wall => wall.across_from(step.cell))
+    from = beside.first_where(cell => owner[cell] == step.bubble) else panic("it's beside the cell")
+    @click(@wall(from, step.cell))
+    owner[step.cell] = step.bubble
+  }
 }

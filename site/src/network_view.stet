@@ -1,0 +1,84 @@
+// The side view, which draws each settled contact as one line.
+import browser
+import math { tau }
+import ./board { Board }
+import ./foam_picture { soap_of }
+import ./game
+import ./level { Level }
+import ./network { Link, Network, Node }
+import ./paint { Pen, tint }
+
+pub view NetworkView() {
+  var width = 0
+  live network = Network(game.level.foam, game.shown)
+  live numbers = game.level.puzzle.numbers
+
+  // Each contact is counted by the numbers at both of its ends.
+  live needed = @numbers.sum(number => number else 0) / 2
+  live made = @network.links.count(link => @numbers[link.to] is not none)
+
+  task draw {
+    restart on @network, @width
+
+    await next_draw()
+    pen = paint.fresh_pen(document.element("canvas#network")) else return
+    for link in @network.links { draw_link(pen, game.level, game.shown, @network, link) }
+    for node in @network.nodes {
+      draw_node(pen, game.level, game.shown, node, @network.node_radius)
+    }
+  }
+
+  <section class="network panel" aria-label="Contacts">
+    <header>
+      <h2>"Contacts"</h2>
+      <p id="contacts">"{@made} settled · {@needed} in the answer"</p>
+    </header>
+    <canvas
+      id="network"
+      role="img"
+      aria-label="The network of settled contacts"
+      on.mount={ResizeObserver(_ => @width = element.client_width).observe(element)}
+    ></canvas>
+    <ul class="sr-only">
+      for node in @network.nodes {
+        if @numbers[node.bubble] is some(number) { <li>"A {number} has {node.neighbors.size}"</li> }
+      }
+    </ul>
+  </section>
+}
+
+fn draw_link(pen: Pen, level: Level, board: Board, network: Network, link: Link) {
+  (from, to) = (network.place_of(link.from), network.place_of(link.to))
+  blend = pen.create_linear_gradient(from.x, from.y, to.x, to.y)
+  for stop, bubble in [link.from, link.to] {
+    soap = soap_of(level, board, bubble)
+    blend.add_color_stop(stop, tint(0.75, soap.chroma, soap.hue))
+  }
+
+  pen.begin_path()
+  pen.move_to(from.x, from.y)
+  pen.quadratic_curve_to(link.via.x, link.via.y, to.x, to.y)
+  pen.stroke_style = blend
+  pen.line_width = network.node_radius * 0.16
+  pen.stroke()
+}
+
+// A node's rim fills as its neighbors are settled, and it turns solid when it has them all.
+fn draw_node(pen: Pen, level: Level, board: Board, node: Node, radius: F64) {
+  soap = soap_of(level, board, node.bubble)
+  bright = tint(0.8, soap.chroma, soap.hue)
+  number = board.puzzle.numbers[node.bubble]
+  share = number.map(wanted => F64(node.neighbors.size) / F64(wanted)) else 0.0
+
+  paint.circle(pen, node.place, radius)
+  paint.fill(pen, if share >= 1.0 { bright } else { tint(0.3, soap.chroma * 0.4, soap.hue) })
+  paint.stroke(pen, tint(0.45, soap.chroma * 0.5, soap.hue), radius * 0.18)
+  if share > 0.0 {
+    pen.begin_path()
+    pen.arc(node.place.x, node.place.y, radius, -0.25 * tau, (share - 0.25) * tau)
+    paint.stroke(pen, bright, radius * 0.2)
+  }
+
+  label = number.map(wanted => "{wanted}") else "?"
+  paint.write(pen, label, node.place, radius * 1.15, if share >= 1.0 { "#0a1022" } else { "white" })
+}

@@ -1,0 +1,38 @@
+import test_tabs { css }
+import ./playing { Player, play }
+
+with test_tabs
+
+// Whether a line runs between two cells that share a wall, and that each hold a node.
+fn is_linked(player: Player, a: Int, b: Int) -> Bool {
+  halfway = player.cell(a).toward(player.cell(b), 0.5).toward(player.wall(a, b), 0.5)
+  player.color(halfway, canvas: "#network").a > 200
+}
+
+test "the network has a line for a shared wall, and none for a shared point" {
+  // The 2s in cells 0 and 8 meet at a point, and the walls 0-6 and 4-6 are the only contacts.
+  player = play(3)
+  expect player.tab.texts(css("#contacts")) == ["2 settled · 5 in the answer"]
+  expect player.tab.texts(css(".network li"))
+    == ["A 2 has 1", "A 3 has 1", "A 3 has 2", "A 2 has 0"]
+  expect is_linked(player, 0, 6) and is_linked(player, 4, 6)
+  expect player.color(player.cell(0).toward(player.cell(8), 0.5), canvas: "#network").a == 0
+}
+
+test "a second wall between two bubbles adds no contact, but a new neighbor does" {
+  player = play(3)
+  player.drag([6, 3])
+  expect player.tab.texts(css("#contacts")) == ["2 settled · 5 in the answer"]
+  player.drag([6, 7])
+  expect player.tab.texts(css("#contacts")) == ["3 settled · 5 in the answer"]
+  expect player.tab.texts(css(".network li"))
+    == ["A 2 has 1", "A 3 has 1", "A 3 has 3", "A 2 has 1"]
+}
+
+test "a blank cell behind a kept wall is drawn as a neighbor" {
+  player = play(3)
+  expect not is_linked(player, 8, 7)
+  player.tab.click("Keep")
+  player.click(player.wall(8, 7))
+  expect is_linked(player, 8, 7) and player.tab.texts(css(".network li"))[3] == "A 2 has 1"
+}
