@@ -1,6 +1,6 @@
 // The first foam is a 3 (cell 4) in a ring of 1s (cells 0, 1 and 3) and blanks, in the order
 // 0, 6, 1, 2, 3, 5.
-import test_tabs { css }
+import test_tabs { css, wait }
 import ./playing { play }
 
 with test_tabs
@@ -74,4 +74,16 @@ test "an interrupted touch changes nothing, and a second finger is ignored" {
   expect player.status() == "3 cells still need a number." and tab.is_disabled("Undo")
   player.drag([4, 5])
   expect player.status() == "2 cells still need a number."
+}
+
+test "a finished foam's colors shift, unless the player has asked for less motion" {
+  set_time_limit(120s)
+  is_still = each(false, true)
+  player = play(1)
+  player.tab.set_reduced_motion(is_still)
+  player.solve()
+  wait(5s)
+  first = player.color(player.cell(5))
+  wait(2s)
+  expect first.a > 0 and (player.color(player.cell(5)) == first) == is_still
 }

@@ -2,7 +2,6 @@
 import browser
 import ./board { Board }
 import ./film { Film, Skin }
-import ./foam { Foam }
 import ./level { Level }
 import ./neighbors
 import ./paint { Pen }
@@ -12,12 +11,12 @@ pub fn draw_board(pen: Pen, level: Level, board: Board) {
   foam = level.foam
   film = Film(foam, board.bubble_of)
   for skin in film.skins { draw_skin(pen, level, film, skin, board) }
-  for wall in 0..foam.walls.size { draw_wall(pen, foam, board, wall) }
+  for wall in 0..foam.walls.size { draw_wall(pen, level, board, wall) }
   for skin in film.skins {
     number = board.puzzle.numbers[skin.bubble] else continue
     settled = neighbors.settled(board, skin.bubble).size
-    soap.draw_tally(pen, skin.label, number, settled, foam.cell_width)
-    soap.draw_number(pen, skin.label, number, foam.cell_width)
+    soap.draw_tally(pen, skin.label, number, settled, level.grain())
+    soap.draw_number(pen, skin.label, number, level.grain())
   }
 }
 
@@ -30,28 +29,28 @@ pub fn soap_of(level: Level, board: Board, bubble: Int) -> Soap {
 fn draw_skin(pen: Pen, level: Level, film: Film, skin: Skin, board: Board) {
   is_merged = board.bubble_of.count(bubble => bubble == skin.bubble) > 1
   if is_merged or board.is_claimed(skin.bubble) {
-    soap.draw_bubble(pen, film.outlines(skin), soap_of(level, board, skin.bubble), film.cell_width)
+    soap.draw_bubble(pen, film.outlines(skin), soap_of(level, board, skin.bubble), level.grain())
   } else {
-    paint.soft_shape(pen, film.outlines(skin), film.cell_width * 0.03)
+    paint.soft_shape(pen, film.outlines(skin), level.grain() * 0.03)
     paint.fill(pen, "rgb(170 200 255 / 0.11)")
   }
 }
 
-fn draw_wall(pen: Pen, foam: Foam, board: Board, wall: Int) {
-  (from, to) = foam.ends(wall)
+fn draw_wall(pen: Pen, level: Level, board: Board, wall: Int) {
+  (from, to) = level.foam.ends(wall)
   match board.marks[wall] {
     :kept => {
       paint.line(pen, from, to)
-      paint.stroke(pen, "white", foam.cell_width * 0.06)
+      paint.stroke(pen, "white", level.grain() * 0.06)
     }
     // A popped wall leaves a few droplets, which show where to tap to put it back.
     :popped => for share in [0.3, 0.5, 0.7] {
-      paint.circle(pen, from.toward(to, share), foam.cell_width * 0.012)
+      paint.circle(pen, from.toward(to, share), level.grain() * 0.012)
       paint.fill(pen, "rgb(255 255 255 / 0.35)")
     }
     :faint => if not board.is_inside_a_bubble(wall) {
       paint.line(pen, from, to)
-      paint.stroke(pen, "rgb(170 200 255 / 0.42)", foam.cell_width * 0.014)
+      paint.stroke(pen, "rgb(170 200 255 / 0.42)", level.grain() * 0.014)
     }
   }
 }

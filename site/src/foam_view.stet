@@ -1,12 +1,20 @@
 // The canvas that the foam is played on.
 import browser
+import ./film { Film }
+import ./finale
 import ./foam_picture
 import ./game
 import ./paint
 import ./point { Point }
+import ./rounding { Rounding, steps_to_settle }
 
+const settling_seconds = 4.0
 const main_button = 0
 const other_button = 2
+
+fn fresh_pen() -> paint.Pen? { paint.fresh_pen(document.element("canvas#foam")) }
+
+fn prefers_stillness() -> Bool { Window.matches_media("(prefers-reduced-motion: reduce)") }
 
 fn place_of(event: PointerEvent) -> Point {
   Point { x: event.x / event.width - 0.5, y: event.y / event.height - 0.5 }.times(
@@ -20,12 +28,28 @@ pub view FoamView() {
   // Only the pointer that began a press can go on with it, so a stray finger does nothing.
   var pointer: Int? = none
 
-  task draw {
+  task draw_play {
+    run while not game.is_solved
     restart on game.shown, @width
 
     await next_draw()
-    pen = paint.fresh_pen(document.element("canvas#foam")) else return
-    foam_picture.draw_board(pen, game.level, game.shown)
+    foam_picture.draw_board(fresh_pen() else return, game.level, game.shown)
+  }
+
+  task draw_finale {
+    run while game.is_solved
+    restart on game.shown
+
+    var rounding = Rounding(Film(game.level.foam, game.shown.bubble_of))
+    start = await Window.next_frame()
+    loop {
+      elapsed = (await Window.next_frame() - start) / 1000.0
+      seconds = if prefers_stillness() { settling_seconds } else { elapsed }
+      rounding.advance_to((seconds / settling_seconds * F64(steps_to_settle)).to_int_clamped())
+      finale.draw(fresh_pen() else return, game.level, rounding.film, seconds)
+      drawn_width = @width
+      if prefers_stillness() { await until @width != drawn_width }
+    }
   }
 
   fn begin(event: PointerEvent) {

@@ -24,6 +24,9 @@ pub fn Level.new(recipe: Recipe) -> Level {
   Level { foam, puzzle, hues: hues.choose(foam, puzzle) }
 }
 
+// The length that numbers and lines are sized by. It's a cell's width, unless the cells are huge.
+pub fn Level.grain(self) -> F64 { min(@foam.cell_width, 0.45) }
+
 test "a recipe reads back as it was written" {
   recipe = Recipe(5, "3..b.1.")
   puzzle = Level(recipe).puzzle

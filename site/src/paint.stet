@@ -54,10 +54,10 @@ pub fn circle(pen: Pen, center: Point, radius: F64) {
 }
 
 // Begins a path that runs `inset` inside these outlines, with its corners rounded.
-pub fn soft_shape(pen: Pen, outlines: [List<Point>], inset: F64) {
+pub fn soft_shape(pen: Pen, outlines: [List<Point>], inset: F64, softness: F64 = 0.15) {
   pen.begin_path()
   for outline in outlines {
-    points = moved_inward(outline, inset)
+    points = moved_inward(smoothed(outline, softness), inset)
     start = points[points.size - 1].toward(points[0], 0.5)
     pen.move_to(start.x, start.y)
     for i, bend in points {
@@ -69,12 +69,26 @@ pub fn soft_shape(pen: Pen, outlines: [List<Point>], inset: F64) {
   }
 }
 
+fn either_side(outline: [Point], i: Int) -> (Point, Point) {
+  (outline[(i + outline.size - 1) % outline.size], outline[(i + 1) % outline.size])
+}
+
+fn smoothed(take outline: List<Point>, softness: F64) -> List<Point> {
+  for _ in 0..3 {
+    outline = List.filled_by(outline.size, i => {
+      (before, after) = either_side(outline, i)
+      outline[i].toward(before.toward(after, 0.5), softness)
+    })
+  }
+
+  outline
+}
+
 fn moved_inward(outline: [Point], distance: F64) -> List<Point> {
   List.filled_by(outline.size, i => {
-    before = outline[(i + outline.size - 1) % outline.size]
-    after = outline[(i + 1) % outline.size]
+    (before, after) = either_side(outline, i)
     inward = after.minus(before).turned().times(distance / after.distance_to(before))
-    outline[i].toward(before.toward(after, 0.5), 0.3).plus(inward)
+    outline[i].plus(inward)
   })
 }
 

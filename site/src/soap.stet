@@ -4,73 +4,92 @@ import math { tau }
 import ./paint { Pen, tint }
 import ./point { Point, average }
 
-// `sheen` is how many degrees the hue swings on the way round the bubble, starting from `angle`.
-pub data Soap { hue: F64, chroma: F64 = 0.13, sheen: F64 = 18.0, angle: F64 = 0.0 }
+// `sheen` is how many degrees the hue swings each way across the bubble, in the direction `angle`.
+// `fullness` goes from 0 to 1 as a finished bubble becomes rounder and glassier.
+pub data Soap {
+  hue: F64,
+  chroma: F64 = 0.14,
+  sheen: F64 = 18.0,
+  angle: F64 = 0.9,
+  fullness: F64 = 0.0,
+}
 
-pub const crowded_soap = Soap { hue: 22.0, chroma: 0.22, sheen: 4.0 }
+const glow_layers = 8
+
+pub const crowded_soap = Soap { hue: 22.0, chroma: 0.3, sheen: 4.0 }
 pub const blank_soap = Soap { hue: 250.0, chroma: 0.01 }
 
-pub fn draw_bubble(pen: Pen, outlines: [List<Point>], soap: Soap, cell_width: F64) {
-  center = average(outlines.flat_map(outline => outline))
-  paint.soft_shape(pen, outlines, cell_width * 0.03)
-  paint.fill(pen, tint(0.6, soap.chroma, soap.hue, alpha: 0.36))
+pub fn draw_bubble(pen: Pen, outlines: [List<Point>], soap: Soap, grain: F64) {
+  colors = sheen(pen, soap, outlines.flat_map(outline => outline))
+  paint.soft_shape(
+    pen,
+    outlines,
+    grain * (0.03 - 0.022 * soap.fullness),
+    softness: 0.15 + 0.25 * soap.fullness,
+  )
   pen.save()
   pen.clip()
+  pen.fill_style = colors
+  pen.global_alpha = 0.38 - 0.08 * soap.fullness
+  pen.fill()
 
   // Wide, faint strokes build up into a glow along the inside of the rim.
-  pen.stroke_style = sheen(pen, soap, center)
-  for (width, alpha) in [
-    (0.5, 0.04), (0.4, 0.05), (0.31, 0.06), (0.23, 0.07), (0.16, 0.09), (0.1, 0.14), (0.04, 0.9),
-  ] {
-    pen.global_alpha = alpha
-    pen.line_width = cell_width * width
+  pen.stroke_style = colors
+  for layer in 1..=glow_layers {
+    depth = F64(layer) / F64(glow_layers)
+    pen.global_alpha = (0.095 - 0.08 * depth) * (1.0 + 1.3 * soap.fullness)
+    pen.line_width = grain * (0.04 + 0.44 * depth.pow(1.5))
     pen.stroke()
   }
 
+  pen.global_alpha = 1
+  pen.line_width = grain * 0.035
+  pen.stroke()
   pen.restore()
-  draw_glint(pen, outlines, cell_width)
+  draw_glint(pen, outlines, grain)
 }
 
-fn sheen(pen: Pen, soap: Soap, center: Point) -> CanvasGradient {
-  gradient = pen.create_conic_gradient(soap.angle, center.x, center.y)
-  for stop in 0..=12 {
-    share = F64(stop) / 12.0
-    gradient.add_color_stop(
-      share,
-      tint(0.8, soap.chroma, soap.hue + soap.sheen * (share * tau).sin()),
-    )
+fn sheen(pen: Pen, soap: Soap, beads: [Point]) -> CanvasGradient {
+  center = average(beads)
+  reach = Point.at_angle(soap.angle, beads.map(bead => bead.distance_to(center)).max() else 0.0)
+  (from, to) = (center.minus(reach), center.plus(reach))
+  gradient = pen.create_linear_gradient(from.x, from.y, to.x, to.y)
+  for stop in 0..=6 {
+    share = F64(stop) / 6.0
+    hue = soap.hue + soap.sheen * (2.0 * share - 1.0)
+    gradient.add_color_stop(share, tint(0.87 - 0.14 * share, soap.chroma, hue))
   }
 
   gradient
 }
 
 // The light comes from the top left, and catches the part of the rim that's nearest to it.
-fn draw_glint(pen: Pen, outlines: [List<Point>], cell_width: F64) {
+fn draw_glint(pen: Pen, outlines: [List<Point>], grain: F64) {
   lit = outlines.flat_map(outline => outline).min_by(bead => bead.x + 1.3 * bead.y) else return
-  glow = pen.create_radial_gradient(lit.x, lit.y, 0, lit.x, lit.y, cell_width * 0.42)
+  glow = pen.create_radial_gradient(lit.x, lit.y, 0, lit.x, lit.y, grain * 0.42)
   glow.add_color_stop(0.3, "rgb(255 255 255 / 0.75)")
   glow.add_color_stop(1, "rgb(255 255 255 / 0)")
-  paint.soft_shape(pen, outlines, cell_width * 0.11)
+  paint.soft_shape(pen, outlines, grain * 0.12, softness: 0.6)
   pen.stroke_style = glow
-  pen.line_width = cell_width * 0.032
+  pen.line_width = grain * 0.032
   pen.stroke()
 }
 
 // A ring of dots goes round the number, with one lit for each neighbor that's settled. Any that are
 // too many are red.
-pub fn draw_tally(pen: Pen, center: Point, number: Int, settled: Int, cell_width: F64) {
+pub fn draw_tally(pen: Pen, center: Point, number: Int, settled: Int, grain: F64) {
   dots = max(number, settled)
   for dot in 0..dots {
-    place = center.plus(Point.at_angle((F64(dot) / F64(dots) - 0.25) * tau, cell_width * 0.26))
-    paint.circle(pen, place, cell_width * if dot < number { 0.031 } else { 0.048 })
+    place = center.plus(Point.at_angle((F64(dot) / F64(dots) - 0.25) * tau, grain * 0.26))
+    paint.circle(pen, place, grain * if dot < number { 0.031 } else { 0.048 })
     if dot >= settled {
-      paint.stroke(pen, "rgb(255 255 255 / 0.7)", cell_width * 0.012)
+      paint.stroke(pen, "rgb(255 255 255 / 0.7)", grain * 0.012)
     } else {
       paint.fill(pen, if dot < number { "white" } else { "#ff6b6b" })
     }
   }
 }
 
-pub fn draw_number(pen: Pen, center: Point, number: Int, cell_width: F64) {
-  paint.write(pen, "{number}", center, cell_width * 0.31, "white")
+pub fn draw_number(pen: Pen, center: Point, number: Int, grain: F64) {
+  paint.write(pen, "{number}", center, grain * 0.31, "white")
 }

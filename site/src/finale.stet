@@ -1,0 +1,26 @@
+// Draws a finished foam, whose colors drift as they do on real soap.
+import browser
+import ./film { Film }
+import ./level { Level }
+import ./paint { Pen }
+import ./soap { Soap }
+
+pub fn draw(pen: Pen, level: Level, film: Film, seconds: F64) {
+  // The colors start as they were in play, and come alive over the first two seconds.
+  liveliness = min(seconds / 2.0, 1.0)
+  for i, skin in film.skins {
+    phase = F64(i) * 2.4
+    drifting_hue = 255.0 + 85.0 * (phase + seconds * 0.4).sin()
+    shimmer = Soap {
+      hue: level.hues[skin.bubble] * (1.0 - liveliness) + drifting_hue * liveliness,
+      fullness: liveliness,
+      sheen: 18.0 + 52.0 * liveliness,
+      angle: 0.9 + seconds * 0.5 * phase.cos(),
+    }
+
+    soap.draw_bubble(pen, film.outlines(skin), shimmer, level.grain())
+    if level.puzzle.numbers[skin.bubble] is some(number) {
+      soap.draw_number(pen, skin.label, number, level.grain())
+    }
+  }
+}
