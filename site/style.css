@@ -73,6 +73,12 @@ h1 {
 .panel { padding: 0.9rem 1.1rem; border: var(--glass-edge); border-radius: 1.25rem; background: var(--glass) }
 .panel h2 { font-size: 1rem }
 
+.advice { grid-area: advice; display: grid; align-content: center; gap: 0.4rem; min-height: 10rem }
+.advice p { color: #c3cfe8; font-size: 0.925rem; line-height: 1.45 }
+.advice button { margin-top: 0.35rem; min-height: 2.5rem }
+.advice.won { background: linear-gradient(120deg, #2fd6c330, #6d8bff30, #f08be030) }
+.advice.won h2 { font-size: 1.25rem }
+
 .network { grid-area: network; align-self: start }
 .network header { display: flex; justify-content: space-between; align-items: baseline }
 .network p { color: var(--quiet); font-size: 0.85rem; font-variant-numeric: tabular-nums }

@@ -1,4 +1,5 @@
 import widgets/tooltips { Tooltips }
+import ./advice { Advice }
 import ./catalog
 import ./foam_view { FoamView }
 import ./game
@@ -14,6 +15,7 @@ view Page() {
         "Foam {game.number} of {catalog.foam_count} · {catalog.chapter_of(game.number).title}"
       </p>
     </header>
+    <Advice/>
     <section class="stage" aria-label="Board">
       <FoamView/>
       <StatusLine/>

@@ -1,7 +1,10 @@
 // The player's marks on the walls, and the bubbles that they make.
+import json { Json }
 import ./puzzle { Puzzle }
 
 pub type Mark = faint | kept | popped
+Mark is Json
+
 pub type Refusal = two_numbers | kept_wall_inside
 
 // A bubble is named by one of its cells, and `bubble_of` gives that name for each cell.

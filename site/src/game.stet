@@ -1,5 +1,6 @@
 // The foam that's being played, and every way to change it.
 import router
+import storage
 import extra/undo { History }
 import ./board { Board, Refusal }
 import ./catalog { FoamNumber }
@@ -7,15 +8,20 @@ import ./gesture { Gesture }
 import ./moves { Tool }
 import ./neighbors
 import ./point { Point }
+import ./progress { Progress }
 
-pub var number: FoamNumber = number_in_address() else 1
+live saved = storage.slot("progress", Progress {}, on.outside_change: catch_up())
+live last_opened = storage.slot("last-opened", 1)
+pub live progress = @saved.value
+
+pub var number: FoamNumber = number_in_address() else FoamNumber.of(@last_opened.value) else 1
 pub live level = catalog.load(@number)
 pub var tool = Tool.pop
 
 // Why the last thing that the player tried wasn't allowed.
 pub var refusal: Refusal? = none
 
-var committed = Board(@level.puzzle)
+var committed = @progress.board_for(@number, @level.puzzle)
 var press: Gesture? = none
 var history = History<Board>.new()
 
@@ -27,6 +33,22 @@ pub live can_undo = @history.can_undo()
 pub live can_redo = @history.can_redo()
 
 fn number_in_address() -> FoamNumber? { FoamNumber.of(try router.query("foam")?.to_int()) }
+
+pub fn open(chosen: FoamNumber) {
+  @number = chosen
+  @last_opened.set(chosen)
+  router.replace("?foam={chosen}")
+  catch_up()
+}
+
+// Takes up the saved board. Undo has to forget the old one, or it could erase another tab's work.
+fn catch_up() {
+  latest = @progress.board_for(@number, @level.puzzle)
+  if latest == @committed { return }
+  @committed = latest
+  @history.clear()
+  cancel_press()
+}
 
 pub fn choose_tool(chosen: Tool) { @tool = chosen }
 
@@ -78,4 +100,7 @@ fn commit(next: Board) {
 fn after_change() {
   // A press that began on the old board would bring that back when it ended.
   cancel_press()
+  (played, board) = (@number, @committed)
+  @saved.change(it => it.note(played, board))
+  @last_opened.set(played)
 }

@@ -1,0 +1,35 @@
+// What's remembered between visits.
+import json { Json }
+import ./board { Board, Mark }
+import ./catalog { FoamNumber, foam_count }
+import ./neighbors
+import ./puzzle { Puzzle }
+
+// A foam stays in `solved` even if it's started over.
+pub data Progress { marks: Map<Int, List<Mark>> = Map(), solved: List<Int> = [] }
+Progress is Json
+
+pub fn Progress.note(edit self, number: FoamNumber, board: Board) {
+  claim every earlier in old @solved { @solved.has(earlier) }
+  claim every other, marks in old @marks { other == number or @marks.get(other) == marks }
+
+  @marks[number] = board.marks
+  if neighbors.is_solved(board) and not @solved.has(number) { @solved.push(number) }
+}
+
+// Saved marks that don't suit the puzzle give a fresh board.
+pub fn Progress.board_for(self, number: FoamNumber, puzzle: Puzzle) -> Board {
+  marks = @marks.get(number) else return Board(puzzle)
+  if marks.size != puzzle.walls.size { return Board(puzzle) }
+  Board.marked(puzzle, marks) catch _ { Board(puzzle) }
+}
+
+// The next foam that's still to be solved, going round to the first after the last.
+pub fn Progress.unsolved_after(self, number: FoamNumber) -> FoamNumber? {
+  for step in 0..foam_count {
+    next = (number + step) % foam_count + 1
+    if not @solved.has(next) { return next }
+  }
+
+  none
+}
