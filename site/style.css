@@ -84,6 +84,18 @@ h1 {
 .network p { color: var(--quiet); font-size: 0.85rem; font-variant-numeric: tabular-nums }
 #network { max-width: max(100dvh - 27rem, 15rem); margin: 0.5rem auto 0 }
 
+dialog { background: #0f1730; border: var(--glass-edge); border-radius: 1.25rem }
+dialog header { display: flex; align-items: center; gap: 1rem }
+dialog header p { color: var(--quiet) }
+dialog header button { margin-left: auto }
+dialog h3 { margin: 0.5rem 0 0; color: var(--quiet); font-size: 0.85rem }
+
+.gallery { width: min(47rem, 100vw - 1.5rem); max-width: none }
+.shelf { display: grid; grid-template-columns: repeat(8, minmax(0, 1fr)); gap: 0.25rem; margin: 0.25rem 0 0 }
+.shelf button { display: block; padding: 0.4rem 0.55rem 0.1rem; border-radius: 0.9rem; font-size: 0.8rem }
+.shelf span { display: flex; justify-content: center; align-items: center; gap: 0.2rem }
+.shelf button:hover, .shelf [aria-current="true"] { background: rgb(170 200 255 / 0.12) }
+
 @media (max-width: 52rem) {
   .game {
     grid-template: "header" "advice" "stage" "network" 1fr / minmax(0, 36rem);
@@ -91,6 +103,7 @@ h1 {
     padding: 0.75rem;
   }
 
+  .shelf { grid-template-columns: repeat(4, minmax(0, 1fr)) }
   #status { font-size: 0.875rem }
   .toolbar { gap: 0.1rem }
 }

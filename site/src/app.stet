@@ -1,7 +1,9 @@
+import icons { Icon }
 import widgets/tooltips { Tooltips }
 import ./advice { Advice }
 import ./catalog
 import ./foam_view { FoamView }
+import ./gallery { Gallery }
 import ./game
 import ./network_view { NetworkView }
 import ./status
@@ -9,12 +11,7 @@ import ./toolbar { Toolbar }
 
 view Page() {
   <main class="game">
-    <header>
-      <h1>"Counting Bubble Neighbors"</h1>
-      <p class="place">
-        "Foam {game.number} of {catalog.foam_count} · {catalog.chapter_of(game.number).title}"
-      </p>
-    </header>
+    <Masthead/>
     <Advice/>
     <section class="stage" aria-label="Board">
       <FoamView/>
@@ -24,6 +21,21 @@ view Page() {
     <NetworkView/>
     <Tooltips/>
   </main>
+}
+
+view Masthead() {
+  var is_choosing = false
+
+  <header>
+    <h1>"Counting Bubble Neighbors"</h1>
+    <p class="place">
+      "Foam {game.number} of {catalog.foam_count} · {catalog.chapter_of(game.number).title}"
+    </p>
+    <button class="ghost small" on.click={@is_choosing = true}>
+      <Icon name={icons.bubbles}/>"Foams"
+    </button>
+  </header>
+  if @is_choosing { <Gallery on.close={@is_choosing = false}/> }
 }
 
 view StatusLine() {

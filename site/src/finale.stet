@@ -5,7 +5,17 @@ import ./level { Level }
 import ./paint { Pen }
 import ./soap { Soap }
 
+pub const settling_seconds = 4.0
+
 pub fn draw(pen: Pen, level: Level, film: Film, seconds: F64) {
+  draw_bubbles(pen, level, film, seconds)
+  for skin in film.skins {
+    number = level.puzzle.numbers[skin.bubble] else continue
+    soap.draw_number(pen, skin.label, number, level.grain())
+  }
+}
+
+pub fn draw_bubbles(pen: Pen, level: Level, film: Film, seconds: F64) {
   // The colors start as they were in play, and come alive over the first two seconds.
   liveliness = min(seconds / 2.0, 1.0)
   for i, skin in film.skins {
@@ -19,8 +29,5 @@ pub fn draw(pen: Pen, level: Level, film: Film, seconds: F64) {
     }
 
     soap.draw_bubble(pen, film.outlines(skin), shimmer, level.grain())
-    if level.puzzle.numbers[skin.bubble] is some(number) {
-      soap.draw_number(pen, skin.label, number, level.grain())
-    }
   }
 }

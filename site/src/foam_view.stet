@@ -1,14 +1,13 @@
 // The canvas that the foam is played on.
 import browser
 import ./film { Film }
-import ./finale
+import ./finale { settling_seconds }
 import ./foam_picture
 import ./game
 import ./paint
 import ./point { Point }
 import ./rounding { Rounding, steps_to_settle }
 
-const settling_seconds = 4.0
 const main_button = 0
 const other_button = 2
 
