@@ -63,10 +63,12 @@ h1 {
 
 /* It has room for its longest message, so that the buttons below never move under a finger. */
 #status { height: 3.5rem; align-content: center; line-height: 1.25; text-align: center; text-wrap: balance }
-#status.trouble { color: #ffa3a3 }
+#status .trouble { color: #ffa3a3 }
+#status .golden, .hint svg { color: #ffe08a }
 
 .toolbar { display: flex; align-items: center; gap: 0.4rem }
 .toolbar button { min-height: 2.5rem; min-width: 2.5rem }
+.toolbar .hint { width: 5.5rem; padding-inline: 0; white-space: nowrap; background: var(--glass); border: var(--glass-edge) }
 .toolbar .segmented { background: var(--glass); border: var(--glass-edge) }
 .toolbar [aria-pressed="true"] { background: #d6e8ff; color: #0a1022 }
 

@@ -5,6 +5,7 @@ import ./catalog
 import ./foam_view { FoamView }
 import ./gallery { Gallery }
 import ./game
+import ./hints
 import ./network_view { NetworkView }
 import ./status
 import ./toolbar { Toolbar }
@@ -39,13 +40,15 @@ view Masthead() {
 }
 
 view StatusLine() {
-  live is_trouble = game.refusal is not none or not status.crowded_bubbles(game.shown).is_empty()
-
-  <p id="status" role="status" class.trouble={@is_trouble}>
+  <p id="status" role="status">
     if game.refusal is some(refusal) {
-      {status.explain(refusal)}
+      <span class="trouble">{status.explain(refusal)}</span>
+    } else if game.hint is some(hint) {
+      <span class="golden">{hints.explain(game.committed, hint)}</span>
     } else {
-      {status.describe(game.shown)}
+      <span class.trouble={not status.crowded_bubbles(game.shown).is_empty()}>
+        {status.describe(game.shown)}
+      </span>
     }
   </p>
 }

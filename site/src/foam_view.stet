@@ -4,6 +4,7 @@ import ./film { Film }
 import ./finale { settling_seconds }
 import ./foam_picture
 import ./game
+import ./highlights
 import ./paint
 import ./point { Point }
 import ./rounding { Rounding, steps_to_settle }
@@ -29,10 +30,12 @@ pub view FoamView() {
 
   task draw_play {
     run while not game.is_solved
-    restart on game.shown, @width
+    restart on game.shown, game.hint, @width
 
     await next_draw()
-    foam_picture.draw_board(fresh_pen() else return, game.level, game.shown)
+    pen = fresh_pen() else return
+    foam_picture.draw_board(pen, game.level, game.shown)
+    if game.hint is some(hint) { highlights.draw_hint(pen, game.level, hint) }
   }
 
   task draw_finale {

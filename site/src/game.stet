@@ -5,6 +5,7 @@ import extra/undo { History }
 import ./board { Board, Refusal }
 import ./catalog { FoamNumber }
 import ./gesture { Gesture }
+import ./hints { Hint }
 import ./moves { Tool }
 import ./neighbors
 import ./point { Point }
@@ -20,8 +21,9 @@ pub var tool = Tool.pop
 
 // Why the last thing that the player tried wasn't allowed.
 pub var refusal: Refusal? = none
+pub var hint: Hint? = none
 
-var committed = @progress.board_for(@number, @level.puzzle)
+pub var committed = @progress.board_for(@number, @level.puzzle)
 var press: Gesture? = none
 var history = History<Board>.new()
 
@@ -47,7 +49,7 @@ fn catch_up() {
   if latest == @committed { return }
   @committed = latest
   @history.clear()
-  cancel_press()
+  leave_old_board()
 }
 
 pub fn choose_tool(chosen: Tool) { @tool = chosen }
@@ -89,6 +91,16 @@ pub fn redo() {
 
 pub fn start_over() { commit(Board(@level.puzzle)) }
 
+// Asking once gives a hint, and asking again makes its move.
+pub fn ask_for_hint() {
+  cancel_press()
+  if @hint is some(given) {
+    commit(hints.follow(@committed, given) catch _ { panic("a hint keeps the rules") })
+  } else {
+    @hint = hints.hint_for(@committed)
+  }
+}
+
 fn commit(next: Board) {
   cancel_press()
   if next == @committed { return }
@@ -97,9 +109,15 @@ fn commit(next: Board) {
   after_change()
 }
 
-fn after_change() {
-  // A press that began on the old board would bring that back when it ended.
+// A press that began on the old board would bring that back when it ended, and its hint may be
+// false.
+fn leave_old_board() {
   cancel_press()
+  @hint = none
+}
+
+fn after_change() {
+  leave_old_board()
   (played, board) = (@number, @committed)
   @saved.change(it => it.note(played, board))
   @last_opened.set(played)

@@ -3,8 +3,8 @@
 import ./prospects { Bubbles, Flaw, Survey, is_decided, only }
 import ./puzzle { Puzzle }
 
-// `cell` has to join `bubble`, which is beside it. Any other choice would crowd one of the bubbles
-// in `crowded`, leave one of those in `short` with too few neighbors, or cut a cell off.
+// `cell` has to join `bubble`, which is beside it. Any other that can reach it would crowd one of
+// the bubbles in `crowded`, or leave one of those in `short` with too few neighbors.
 pub data Step { cell: Int, bubble: Int, crowded: List<Int>, short: List<Int> }
 
 // The bubble of each cell, if steps like that place them all. There's then no other solution.
@@ -30,13 +30,16 @@ pub fn solve(puzzle: Puzzle) -> List<Int>? {
 pub fn steps(puzzle: Puzzle, bubble_of: [Int]) -> List<Step> {
   survey = Survey(puzzle)
   options = options_given(survey, bubble_of)
-  puzzle.cells().filter_map(cell => step_at(survey, options, cell))
+  loose = puzzle.cells().filter(cell => not puzzle.is_numbered(bubble_of[cell]))
+  found = loose.filter_map(cell => step_at(survey, options, cell))
+  found.filter(step => survey.beside[step.cell].any(other => bubble_of[other] == step.bubble))
 }
 
 fn step_at(survey: Survey, options: [Bubbles], cell: Int) -> Step? {
-  bubble = try forced_bubble(survey, options, cell)
+  rivals = members(options[cell])
+  bubble = if rivals is [unrivaled] { unrivaled } else { try forced_bubble(survey, options, cell) }
   var step = Step { cell, bubble: survey.homes[bubble], crowded: [], short: [] }
-  flaws = members(options[cell]).filter_map(rival => flaw_if_given(survey, options, cell, rival))
+  flaws = rivals.filter_map(rival => flaw_if_given(survey, options, cell, rival))
   for i, home in survey.homes {
     if flaws.has(:crowded(i)) { step.crowded.push(home) }
     if flaws.has(:short(i)) { step.short.push(home) }

@@ -39,5 +39,9 @@ pub view Toolbar() {
     >
       <Icon name={icons.rotate_ccw}/>
     </button>
+    <button class="hint" disabled={game.is_solved} on.click={game.ask_for_hint()}>
+      <Icon name={icons.lightbulb}/>
+      if game.hint is none { "Hint" } else { "Do it" }
+    </button>
   </div>
 }

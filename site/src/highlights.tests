@@ -1,0 +1,33 @@
+import test_tabs { TestColor }
+import ./playing { Player, play }
+
+with test_tabs
+
+fn is_gold(player: Player, place: Point) -> Bool {
+  player.color(place) == TestColor { r: 255, g: 224, b: 138, a: 255 }
+}
+
+fn gold_cells(player: Player, offset: Point) -> List<Int> {
+  player.level.puzzle.cells().filter(cell => is_gold(player, player.cell(cell).plus(offset)))
+}
+
+test "a hint stars a cell and rings the reason, and asking again makes the move" {
+  player = play(1)
+  player.tab.click("Hint")
+  expect player.status()
+    == "Only one bubble can take the starred cell. Any other would crowd the ringed 1."
+  expect gold_cells(player, Point {}) == [2]
+  expect gold_cells(player, Point { x: player.level.grain() * 0.35 }) == [1]
+  player.tab.click("Do it")
+  expect player.status() == "2 cells still need a number." and gold_cells(player, Point {}) == []
+}
+
+test "a hint points out a mistake first, and goes when the board changes" {
+  player = play(1)
+  player.drag([0, 5])
+  player.tab.click("Hint")
+  expect player.status() == "The gold wall is real, but it has been popped."
+  expect is_gold(player, player.wall(0, 5))
+  player.tab.click("Undo")
+  expect player.tab.is_visible("Hint") and not is_gold(player, player.wall(0, 5))
+}
