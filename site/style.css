@@ -19,18 +19,21 @@ body {
     #080d1c;
 }
 
+p { margin: 0 }
 canvas { display: block; width: 100%; aspect-ratio: 1 }
 
 .game {
   display: grid;
   grid-template:
+    "stage ." 1fr
     "stage header" auto
     "stage advice" auto
-    "stage network" 1fr / minmax(0, max(100dvh - 8rem, 24rem)) 23rem;
+    "stage network" minmax(auto, 32rem)
+    "stage ." 1fr / minmax(0, max(100dvh - 8rem, 24rem)) 23rem;
   gap: 1rem clamp(1.5rem, 5vw, 5rem);
   justify-content: center;
   min-height: 100dvh;
-  padding: 1.25rem 1.5rem;
+  padding: 0.25rem 1.5rem;
 }
 
 .game > header {
@@ -54,7 +57,7 @@ h1 {
 .stage { grid-area: stage; align-self: center; display: grid; justify-items: center; gap: 0.25rem }
 
 #foam {
-  max-width: max(100dvh - 9.5rem, 16rem);
+  max-width: max(100dvh - 9.75rem, 16rem);
   cursor: pointer;
   touch-action: none;
   user-select: none;
@@ -81,7 +84,7 @@ h1 {
 .advice.won { background: linear-gradient(120deg, #2fd6c330, #6d8bff30, #f08be030) }
 .advice.won h2 { font-size: 1.25rem }
 
-.network { grid-area: network; align-self: start }
+.network { grid-area: network; display: grid; grid-template-rows: auto 1fr; align-items: center }
 .network header { display: flex; justify-content: space-between; align-items: baseline }
 .network p { color: var(--quiet); font-size: 0.85rem; font-variant-numeric: tabular-nums }
 #network { max-width: max(100dvh - 27rem, 15rem); margin: 0.5rem auto 0 }
@@ -107,5 +110,13 @@ dialog h3 { margin: 0.5rem 0 0; color: var(--quiet); font-size: 0.85rem }
 
   .shelf { grid-template-columns: repeat(4, minmax(0, 1fr)) }
   #status { font-size: 0.875rem }
+  .advice { min-height: 8.5rem; padding-block: 0.5rem }
+  .advice p { font-size: 0.875rem }
   .toolbar { gap: 0.1rem }
+}
+
+@media (max-width: 26rem) {
+  .toolbar button { min-width: 2.25rem }
+  .toolbar .hint { width: 3.5rem }
+  .segmented svg, .hint svg { display: none }
 }

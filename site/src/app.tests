@@ -87,3 +87,12 @@ test "a finished foam's colors shift, unless the player has asked for less motio
   wait(2s)
   expect first.a > 0 and (player.color(player.cell(5)) == first) == is_still
 }
+
+test "the foam and its buttons fit the window" {
+  (width, height) = each((320, 700), (390, 800), (900, 700), (1280, 800))
+  player = play(1)
+  player.tab.resize(width, height)
+  expect not player.tab.overflows_horizontally(css("html"))
+  toolbar = player.tab.bounding_box(css(".toolbar"))
+  expect toolbar.y + toolbar.height <= F64(height)
+}

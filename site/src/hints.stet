@@ -31,17 +31,16 @@ pub fn explain(board: Board, hint: Hint) -> Text {
 
 fn reason_for(board: Board, step: Step) -> Text {
   var harms = List<Text>()
-  if not step.crowded.is_empty() {
-    harms.push("crowd the ringed {list_numbers(board, step.crowded, last_joint: "or")}")
-  }
-
+  if not step.crowded.is_empty() { harms.push("crowd {ringed(board, step.crowded)}") }
   if not step.short.is_empty() {
-    harms.push(
-      "leave the ringed {list_numbers(board, step.short, last_joint: "or")} short of neighbors"
-    )
+    harms.push("leave {ringed(board, step.short)} short of neighbors")
   }
 
   if harms.is_empty() { "No other can reach it." } else { "Any other would {harms.join(", or ")}." }
+}
+
+fn ringed(board: Board, bubbles: [Int]) -> Text {
+  if bubbles.size == 1 { "the ringed {list_numbers(board, bubbles)}" } else { "a ringed number" }
 }
 
 pub fn follow(board: Board, hint: Hint) -> Board {

@@ -6,10 +6,10 @@ import ./point { Point, area }
 pub const steps_to_settle = 240
 
 // These were tuned by eye. Lengths are shares of a cell's width.
-const pull = 0.05
-const slack_length = 0.2
+const pull = 0.07
+const slack_length = 0.4
 const rim_tension = 0.75
-const stiffness = 5.5
+const stiffness = 4.0
 
 pub type Rounding {
   pub readonly film: Film,

@@ -39,9 +39,9 @@ pub fn describe(board: Board) -> Text {
 }
 
 // The numbers on these bubbles, as in "2, 3 and 5".
-pub fn list_numbers(board: Board, bubbles: [Int], last_joint: Str = "and") -> Text {
+pub fn list_numbers(board: Board, bubbles: [Int]) -> Text {
   var words =
     bubbles.filter_map(bubble => board.puzzle.numbers[bubble]).sorted().map(number => "{number}")
   last = words.pop() else ""
-  if words.is_empty() { last } else { "{words.join(", ")} {last_joint} {last}" }
+  if words.is_empty() { last } else { "{words.join(", ")} and {last}" }
 }
