@@ -95,6 +95,10 @@ dialog header p { color: var(--quiet) }
 dialog header button { margin-left: auto }
 dialog h3 { margin: 0.5rem 0 0; color: var(--quiet); font-size: 0.85rem }
 
+.help { width: min(40rem, 100vw - 1.5rem); max-width: none; font-size: 0.925rem }
+.help ul { margin: 0.25rem 0 1rem; padding-left: 1.1rem; color: #c3cfe8 }
+.help b { color: white }
+
 .gallery { width: min(47rem, 100vw - 1.5rem); max-width: none }
 .shelf { display: grid; grid-template-columns: repeat(8, minmax(0, 1fr)); gap: 0.25rem; margin: 0.25rem 0 0 }
 .shelf button { display: block; padding: 0.4rem 0.55rem 0.1rem; border-radius: 0.9rem; font-size: 0.8rem }

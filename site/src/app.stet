@@ -1,17 +1,25 @@
 import icons { Icon }
+import widgets/shortcuts
 import widgets/tooltips { Tooltips }
 import ./advice { Advice }
 import ./catalog
 import ./foam_view { FoamView }
 import ./gallery { Gallery }
 import ./game
+import ./help { Help }
 import ./hints
+import ./keys
 import ./network_view { NetworkView }
 import ./status
 import ./toolbar { Toolbar }
 
 view Page() {
-  <main class="game">
+  var listener = shortcuts.Listener()
+
+  <main
+    class="game"
+    on.keydown={if @listener.press(event, keys.commands) is some(action) { keys.perform(action) }}
+  >
     <Masthead/>
     <Advice/>
     <section class="stage" aria-label="Board">
@@ -26,6 +34,7 @@ view Page() {
 
 view Masthead() {
   var is_choosing = false
+  var is_helping = false
 
   <header>
     <h1>"Counting Bubble Neighbors"</h1>
@@ -35,7 +44,16 @@ view Masthead() {
     <button class="ghost small" on.click={@is_choosing = true}>
       <Icon name={icons.bubbles}/>"Foams"
     </button>
+    <button
+      class="ghost icon small"
+      aria-label="How to play"
+      data-tip="How to play"
+      on.click={@is_helping = true}
+    >
+      <Icon name={icons.circle_question_mark}/>
+    </button>
   </header>
+  if @is_helping { <Help on.close={@is_helping = false}/> }
   if @is_choosing { <Gallery on.close={@is_choosing = false}/> }
 }
 

@@ -30,11 +30,12 @@ pub view FoamView() {
 
   task draw_play {
     run while not game.is_solved
-    restart on game.shown, game.hint, @width
+    restart on game.shown, game.hint, game.aimed_wall, @width
 
     await next_draw()
     pen = fresh_pen() else return
     foam_picture.draw_board(pen, game.level, game.shown)
+    if game.aimed_wall is some(wall) { highlights.draw_aim(pen, game.level, wall) }
     if game.hint is some(hint) { highlights.draw_hint(pen, game.level, hint) }
   }
 
@@ -58,10 +59,13 @@ pub view FoamView() {
     if @pointer is some(id) and id != event.id { return }
     if event.button != main_button and event.button != other_button { return }
     @pointer = event.id
-    game.press_at(place_of(event), event.button == other_button or event.shift)
+    wants_other_tool = event.button == other_button or event.shift
+    game.aim_at(none)
+    game.press_at(place_of(event), if wants_other_tool { game.tool.other() } else { game.tool })
   }
 
   fn follow(event: PointerEvent) {
+    if @pointer is none { game.aim_at(game.level.foam.wall_near(place_of(event))) }
     if @pointer == event.id { game.drag_to(place_of(event)) }
   }
 
@@ -80,6 +84,7 @@ pub view FoamView() {
     on.pointermove={follow(event)}
     on.pointerup={end(event)}
     on.pointercancel={end(event, is_canceled: true)}
+    on.pointerleave={game.aim_at(none)}
     on.contextmenu={event.prevent_default()}
   ></canvas>
 }

@@ -23,6 +23,9 @@ pub var tool = Tool.pop
 pub var refusal: Refusal? = none
 pub var hint: Hint? = none
 
+// The wall that the mouse is over, or that the arrow keys have come to.
+pub var aimed_wall: Int? = none
+
 pub var committed = @progress.board_for(@number, @level.puzzle)
 var press: Gesture? = none
 var history = History<Board>.new()
@@ -38,6 +41,7 @@ fn number_in_address() -> FoamNumber? { FoamNumber.of(try router.query("foam")?.
 
 pub fn open(chosen: FoamNumber) {
   @number = chosen
+  @aimed_wall = none
   @last_opened.set(chosen)
   router.replace("?foam={chosen}")
   catch_up()
@@ -54,10 +58,17 @@ fn catch_up() {
 
 pub fn choose_tool(chosen: Tool) { @tool = chosen }
 
-pub fn press_at(place: Point, with_other_tool: Bool) {
+pub fn aim_at(wall: Int?) { @aimed_wall = wall }
+
+pub fn mark_aimed_wall(chosen: Tool) {
+  wall = @aimed_wall else return
+  press_at(@level.foam.middle(wall), chosen)
+  lift()
+}
+
+pub fn press_at(place: Point, chosen: Tool) {
   if @is_solved { return }
-  @press =
-    Gesture(@level.foam, @committed, if with_other_tool { @tool.other() } else { @tool }, place)
+  @press = Gesture(@level.foam, @committed, chosen, place)
 }
 
 pub fn drag_to(place: Point) {

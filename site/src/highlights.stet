@@ -8,6 +8,13 @@ import ./point { Point }
 
 const gold = "#ffe08a"
 
+pub fn draw_aim(pen: Pen, level: Level, wall: Int) {
+  (from, to) = level.foam.ends(wall)
+  paint.line(pen, from, to)
+  paint.stroke(pen, "rgb(200 235 255 / 0.22)", level.grain() * 0.22)
+  paint.stroke(pen, "rgb(200 235 255 / 0.22)", level.grain() * 0.13)
+}
+
 pub fn draw_hint(pen: Pen, level: Level, hint: Hint) {
   match hint {
     :wrong_wall(wall) => {

@@ -1,0 +1,31 @@
+// The keyboard's shortcuts.
+import widgets/shortcuts { Command }
+import ./cursor { Heading }
+import ./game
+import ./moves { Tool }
+
+pub type Action = go(Heading) | mark(Tool) | hint | undo | redo | cancel
+
+pub const commands: List<Command<Action>> = [
+  Command { id: :go(:left), label: "Wall to the left", keys: "left" },
+  Command { id: :go(:right), label: "Wall to the right", keys: "right" },
+  Command { id: :go(:up), label: "Wall above", keys: "up" },
+  Command { id: :go(:down), label: "Wall below", keys: "down" },
+  Command { id: :mark(:pop), label: "Pop that wall", keys: "p" },
+  Command { id: :mark(:keep), label: "Keep that wall", keys: "k" },
+  Command { id: :hint, label: "Hint", keys: "h" },
+  Command { id: :cancel, label: "Drop a drag", keys: "escape" },
+  Command { id: :undo, label: "Undo", keys: "mod+z" },
+  Command { id: :redo, label: "Redo", keys: "mod+shift+z" },
+]
+
+pub fn perform(action: Action) {
+  match action {
+    :go(heading) => game.aim_at(cursor.next_wall(game.level.foam, game.aimed_wall, heading))
+    :mark(tool) => game.mark_aimed_wall(tool)
+    :hint => game.ask_for_hint()
+    :undo => game.undo()
+    :redo => game.redo()
+    :cancel => game.cancel_press()
+  }
+}

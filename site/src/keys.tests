@@ -1,0 +1,36 @@
+import test_tabs { css }
+import ./playing { play }
+
+with test_tabs
+
+test "walls can be chosen, popped and kept from the keyboard" {
+  player = play(1)
+  player.tab.press("p")
+  expect player.tab.is_disabled("Undo")
+  for key in ["up", "k"] { player.tab.press(key) }
+  expect player.tab.is_enabled("Start over")
+  player.tab.press("ctrl+z")
+  expect player.tab.is_disabled("Start over")
+  player.point_at(player.wall(4, 5))
+  player.tab.press("p")
+  expect player.status() == "2 cells still need a number."
+}
+
+test "Escape or Undo in the middle of a drag drops it" {
+  player = play(1)
+  player.hold([4, 5])
+  player.tab.press(each("escape", "ctrl+z"))
+  player.point_at(player.cell(6))
+  player.tab.pointer_up()
+  expect player.status() == "3 cells still need a number."
+}
+
+test "keys do nothing to the foam while the rules are open" {
+  player = play(1)
+  player.tab.click("How to play")
+  expect player.tab.has_text(css("dialog"), "Meeting at a point never counts.")
+  for key in ["h", "h", "escape"] { player.tab.press(key) }
+  expect player.status() == "3 cells still need a number."
+  for key in ["h", "h"] { player.tab.press(key) }
+  expect player.status() == "2 cells still need a number."
+}
