@@ -10,6 +10,7 @@ import ./help { Help }
 import ./hints
 import ./keys
 import ./network_view { NetworkView }
+import ./sound
 import ./status
 import ./toolbar { Toolbar }
 
@@ -51,6 +52,15 @@ view Masthead() {
       on.click={@is_helping = true}
     >
       <Icon name={icons.circle_question_mark}/>
+    </button>
+    <button
+      class="ghost icon small"
+      aria-label="Sound"
+      data-tip="Sound"
+      aria-pressed={sound.is_on}
+      on.click={sound.toggle()}
+    >
+      <Icon name={if sound.is_on { icons.volume_2 } else { icons.volume_x }}/>
     </button>
   </header>
   if @is_helping { <Help on.close={@is_helping = false}/> }

@@ -96,3 +96,16 @@ test "the foam and its buttons fit the window" {
   toolbar = player.tab.bounding_box(css(".toolbar"))
   expect toolbar.y + toolbar.height <= F64(height)
 }
+
+test "the sound stays off once it's turned off" {
+  tab = play(1).tab
+  expect tab.attribute("Sound", "aria-pressed") == "true"
+  tab.click("Sound")
+  tab.reload()
+  expect tab.attribute("Sound", "aria-pressed") == "false"
+}
+
+test "the page survives a player who does anything at all" {
+  set_time_limit(120s)
+  play(5).tab.run_random_steps(40)
+}

@@ -109,3 +109,9 @@ pub fn Board.is_claimed(self, cell: Int) -> Bool { @puzzle.is_numbered(@bubble_o
 pub fn Board.is_inside_a_bubble(self, wall: Int) -> Bool {
   @bubble_of[@puzzle.walls[wall].a] == @bubble_of[@puzzle.walls[wall].b]
 }
+
+// The walls that stood between two bubbles on an earlier board, and no longer do.
+pub fn Board.walls_lost_since(self, before: Board) -> List<Int> {
+  walls = List.filled_by(@marks.size, wall => wall)
+  walls.filter(wall => @is_inside_a_bubble(wall) and not before.is_inside_a_bubble(wall))
+}

@@ -8,6 +8,7 @@ import ./highlights
 import ./paint
 import ./point { Point }
 import ./rounding { Rounding, steps_to_settle }
+import ./spray { Spray }
 
 const main_button = 0
 const other_button = 2
@@ -22,8 +23,15 @@ fn place_of(event: PointerEvent) -> Point {
   )
 }
 
+fn draw_game(pen: paint.Pen) {
+  foam_picture.draw_board(pen, game.level, game.shown)
+  if game.aimed_wall is some(wall) { highlights.draw_aim(pen, game.level, wall) }
+  if game.hint is some(hint) { highlights.draw_hint(pen, game.level, hint) }
+}
+
 pub view FoamView() {
   var width = 0
+  var spray = Spray()
 
   // Only the pointer that began a press can go on with it, so a stray finger does nothing.
   var pointer: Int? = none
@@ -32,11 +40,14 @@ pub view FoamView() {
     run while not game.is_solved
     restart on game.shown, game.hint, game.aimed_wall, @width
 
-    await next_draw()
-    pen = fresh_pen() else return
-    foam_picture.draw_board(pen, game.level, game.shown)
-    if game.aimed_wall is some(wall) { highlights.draw_aim(pen, game.level, wall) }
-    if game.hint is some(hint) { highlights.draw_hint(pen, game.level, hint) }
+    loop {
+      now = await Window.next_frame()
+      pen = fresh_pen() else return
+      draw_game(pen)
+      @spray.advance(game.shown, now)
+      if @spray.is_still() or prefers_stillness() { return }
+      @spray.draw(pen, game.level, now)
+    }
   }
 
   task draw_finale {

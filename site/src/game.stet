@@ -10,6 +10,7 @@ import ./moves { Tool }
 import ./neighbors
 import ./point { Point }
 import ./progress { Progress }
+import ./sound
 
 live saved = storage.slot("progress", Progress {}, on.outside_change: catch_up())
 live last_opened = storage.slot("last-opened", 1)
@@ -74,6 +75,7 @@ pub fn press_at(place: Point, chosen: Tool) {
 pub fn drag_to(place: Point) {
   var moved = @press else return
   moved.move_to(@level.foam, place)
+  sound_pops(moved.board)
   @refusal = moved.refusal
   @press = moved
 }
@@ -112,12 +114,18 @@ pub fn ask_for_hint() {
   }
 }
 
+fn sound_pops(next: Board) {
+  if next.walls_lost_since(@shown).first() is some(wall) { sound.pop(wall) }
+}
+
 fn commit(next: Board) {
+  sound_pops(next)
   cancel_press()
   if next == @committed { return }
   @history.record(@committed)
   @committed = next
   after_change()
+  if @is_solved { sound.fanfare() }
 }
 
 // A press that began on the old board would bring that back when it ended, and its hint may be
