@@ -71,12 +71,12 @@ pub view FoamView() {
     if event.button != main_button and event.button != other_button { return }
     @pointer = event.id
     wants_other_tool = event.button == other_button or event.shift
-    game.aim_at(none)
+    game.point_at(none)
     game.press_at(place_of(event), if wants_other_tool { game.tool.other() } else { game.tool })
   }
 
   fn follow(event: PointerEvent) {
-    if @pointer is none { game.aim_at(game.level.foam.wall_near(place_of(event))) }
+    if @pointer is none { game.point_at(place_of(event)) }
     if @pointer == event.id { game.drag_to(place_of(event)) }
   }
 
@@ -95,7 +95,7 @@ pub view FoamView() {
     on.pointermove={follow(event)}
     on.pointerup={end(event)}
     on.pointercancel={end(event, is_canceled: true)}
-    on.pointerleave={game.aim_at(none)}
+    on.pointerleave={game.point_at(none)}
     on.contextmenu={event.prevent_default()}
   ></canvas>
 }

@@ -28,11 +28,15 @@ pub var hint: Hint? = none
 pub var aimed_wall: Int? = none
 
 pub var committed = @progress.board_for(@number, @level.puzzle)
+var pointed_cell: Int? = none
 var press: Gesture? = none
 var history = History<Board>.new()
 
 // The board as it would be if the player let go now.
 pub live shown = @press?.board else @committed
+
+// The numbered bubble that the pointer is on, whose contacts stand out in the network.
+pub live spotlit = numbered_bubble_at(@shown, @pointed_cell)
 pub live is_solved = neighbors.is_solved(@committed)
 pub live is_untouched = @committed.marks.all(mark => mark == :faint)
 pub live can_undo = @history.can_undo()
@@ -42,7 +46,7 @@ fn number_in_address() -> FoamNumber? { FoamNumber.of(try router.query("foam")?.
 
 pub fn open(chosen: FoamNumber) {
   @number = chosen
-  @aimed_wall = none
+  point_at(none)
   @last_opened.set(chosen)
   router.replace("?foam={chosen}")
   catch_up()
@@ -58,6 +62,21 @@ fn catch_up() {
 }
 
 pub fn choose_tool(chosen: Tool) { @tool = chosen }
+
+fn numbered_bubble_at(board: Board, cell: Int?) -> Int? {
+  if board.is_claimed(try cell) { board.bubble_of[try cell] } else { none }
+}
+
+pub fn point_at(place: Point?) {
+  @aimed_wall = none
+  @pointed_cell = none
+
+  // A finished foam has moved, so its cells are no longer where they were.
+  if place is some(spot) and not @is_solved {
+    @aimed_wall = @level.foam.wall_near(spot)
+    @pointed_cell = @level.foam.cell_at(spot)
+  }
+}
 
 pub fn aim_at(wall: Int?) { @aimed_wall = wall }
 

@@ -18,14 +18,11 @@ pub view NetworkView() {
   live made = @network.links.count(link => @numbers[link.to] is not none)
 
   task draw {
-    restart on @network, @width
+    restart on @network, game.spotlit, @width
 
     await next_draw()
     pen = paint.fresh_pen(document.element("canvas#network")) else return
-    for link in @network.links { draw_link(pen, game.level, game.shown, @network, link) }
-    for node in @network.nodes {
-      draw_node(pen, game.level, game.shown, node, @network.node_radius)
-    }
+    draw_network(pen, game.level, game.shown, @network, game.spotlit)
   }
 
   <section class="network panel" aria-label="Contacts">
@@ -45,6 +42,22 @@ pub view NetworkView() {
       }
     </ul>
   </section>
+}
+
+fn draw_network(pen: Pen, level: Level, board: Board, network: Network, spotlit: Int?) {
+  for link in network.links {
+    is_lit = spotlit is none or spotlit == link.from or spotlit == link.to
+    pen.global_alpha = if is_lit { 1.0 } else { 0.25 }
+    draw_link(pen, level, board, network, link)
+  }
+
+  pen.global_alpha = 1
+  if spotlit is some(bubble) {
+    paint.circle(pen, network.place_of(bubble), network.node_radius * 1.55)
+    paint.fill(pen, "rgb(255 255 255 / 0.22)")
+  }
+
+  for node in network.nodes { draw_node(pen, level, board, node, network.node_radius) }
 }
 
 fn draw_link(pen: Pen, level: Level, board: Board, network: Network, link: Link) {

@@ -36,3 +36,11 @@ test "a blank cell behind a kept wall is drawn as a neighbor" {
   player.click(player.wall(8, 7))
   expect is_linked(player, 8, 7) and player.tab.texts(css(".network li"))[3] == "A 2 has 1"
 }
+
+test "pointing at a bubble dims the contacts that aren't its own" {
+  player = play(3)
+  player.point_at(player.cell(0))
+  expect is_linked(player, 0, 6) and not is_linked(player, 4, 6)
+  player.tab.hover("Foams")
+  expect is_linked(player, 4, 6)
+}
