@@ -58,15 +58,19 @@ spec fn stay_apart(board: Board, first: Int, second: Int) -> Bool {
 // The neighbors that this bubble has however the faint walls turn out. These are the numbered
 // bubbles beside it, and any blank ones that kept walls cut off from it and from all the rest.
 pub fn settled(board: Board, bubble: Int) -> List<Int> {
+  require board.puzzle.is_numbered(bubble)
   claim are_settled(board, bubble, result)
+  claim every other in touching(board, bubble) {
+    if board.puzzle.is_numbered(other) { result.has(other) }
+  }
 
   beside = touching(board, bubble)
+  var found = beside.filter(other => board.puzzle.is_numbered(other))
+  for other in beside {
+    invariant every near in beside {
+      if board.puzzle.is_numbered(near) { found.has(near) }
+    }
 
-  // The numbered ones go first, so that a blank one never takes the place of one of them.
-  in_order = beside.filter(other => board.puzzle.is_numbered(other))
-    + beside.filter(other => not board.puzzle.is_numbered(other))
-  var found = List<Int>()
-  for other in in_order {
     invariant are_settled(board, bubble, found)
 
     if are_distinct(board, bubble, other)
