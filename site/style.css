@@ -28,7 +28,7 @@ canvas { display: block; width: 100%; aspect-ratio: 1 }
     "stage ." 1fr
     "stage header" auto
     "stage advice" auto
-    "stage network" minmax(auto, 32rem)
+    "stage network" minmax(auto, 28rem)
     "stage ." 1fr / minmax(0, max(100dvh - 8rem, 24rem)) 23rem;
   gap: 1rem clamp(1.5rem, 5vw, 5rem);
   justify-content: center;
@@ -52,6 +52,7 @@ h1 {
   color: transparent;
 }
 
+.game > header [aria-pressed]:not(:hover) { background: none }
 .place { flex: 1; color: var(--quiet); font-size: 0.9rem }
 
 .stage { grid-area: stage; align-self: center; display: grid; justify-items: center; gap: 0.25rem }

@@ -14,44 +14,59 @@ pub data Soap {
   fullness: F64 = 0.0,
 }
 
-const glow_layers = 8
-
 pub const crowded_soap = Soap { hue: 22.0, chroma: 0.3, sheen: 4.0 }
 pub const blank_soap = Soap { hue: 250.0, chroma: 0.01 }
 
 pub fn draw_bubble(pen: Pen, outlines: [List<Point>], soap: Soap, grain: F64) {
-  colors = sheen(pen, soap, outlines.flat_map(outline => outline))
-  paint.soft_shape(
-    pen,
-    outlines,
-    grain * (0.03 - 0.022 * soap.fullness),
-    softness: 0.15 + 0.25 * soap.fullness,
-  )
+  beads = outlines.flat_map(outline => outline)
+  colors = sheen(pen, soap, beads)
+  trace_rim(pen, outlines, soap, grain)
   pen.save()
   pen.clip()
+  paint.fill(pen, "rgb(0 0 0 / {0.36 - 0.06 * soap.fullness})")
+  draw_inner_shadow(pen, beads, grain * (0.2 + 0.14 * soap.fullness))
+
+  // A shadow can only be one color, so the film is drawn in black and then dyed.
+  pen.global_composite_operation = :source_atop
   pen.fill_style = colors
-  pen.global_alpha = 0.38 - 0.08 * soap.fullness
   pen.fill()
-
-  // Wide, faint strokes build up into a glow along the inside of the rim.
-  pen.stroke_style = colors
-  for layer in 1..=glow_layers {
-    depth = F64(layer) / F64(glow_layers)
-    pen.global_alpha = (0.095 - 0.08 * depth) * (1.0 + 1.3 * soap.fullness)
-    pen.line_width = grain * (0.04 + 0.44 * depth.pow(1.5))
-    pen.stroke()
-  }
-
-  pen.global_alpha = 1
-  pen.line_width = grain * 0.035
-  pen.stroke()
   pen.restore()
+
+  trace_rim(pen, outlines, soap, grain)
+  pen.stroke_style = colors
+  pen.line_width = grain * 0.018
+  pen.stroke()
   draw_glint(pen, outlines, grain)
 }
 
-fn sheen(pen: Pen, soap: Soap, beads: [Point]) -> CanvasGradient {
+fn trace_rim(pen: Pen, outlines: [List<Point>], soap: Soap, grain: F64) {
+  inset = grain * (0.04 - 0.026 * soap.fullness)
+  paint.soft_shape(pen, outlines, inset, softness: 0.15 + 0.25 * soap.fullness)
+}
+
+// Fills all that's outside the bubble. That's clipped away, and leaves only its shadow inside the
+// rim.
+fn draw_inner_shadow(pen: Pen, beads: [Point], depth: F64) {
+  (center, radius) = circle_round(beads)
+  reach = radius + depth
+  pen.rect(center.x - reach, center.y - reach, 2.0 * reach, 2.0 * reach)
+  pen.shadow_color = "black"
+
+  // A shadow is measured in pixels, whatever the pen's scale.
+  pen.shadow_blur = depth * pen.get_transform().a
+  pen.fill_style = "black"
+  pen.fill(:evenodd)
+  pen.shadow_color = "transparent"
+}
+
+fn circle_round(beads: [Point]) -> (Point, F64) {
   center = average(beads)
-  reach = Point.at_angle(soap.angle, beads.map(bead => bead.distance_to(center)).max() else 0.0)
+  (center, beads.map(bead => bead.distance_to(center)).max() else 0.0)
+}
+
+fn sheen(pen: Pen, soap: Soap, beads: [Point]) -> CanvasGradient {
+  (center, radius) = circle_round(beads)
+  reach = Point.at_angle(soap.angle, radius)
   (from, to) = (center.minus(reach), center.plus(reach))
   gradient = pen.create_linear_gradient(from.x, from.y, to.x, to.y)
   for stop in 0..=6 {
