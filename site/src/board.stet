@@ -59,9 +59,6 @@ pub fn Board.marked(puzzle: Puzzle, marks: [Mark]) -> Board {
   for i, wall in puzzle.walls {
     invariant bubble_of.size == puzzle.cell_count()
     invariant every cell in 0..bubble_of.size { 0 <= bubble_of[cell] < bubble_of.size }
-    invariant every cell in 0..bubble_of.size {
-      if puzzle.is_numbered(cell) { bubble_of[cell] == cell }
-    }
 
     invariant every done in 0..i {
       if marks[done] == :popped {

@@ -67,10 +67,6 @@ pub fn settled(board: Board, bubble: Int) -> List<Int> {
   beside = touching(board, bubble)
   var found = beside.filter(other => board.puzzle.is_numbered(other))
   for other in beside {
-    invariant every near in beside {
-      if board.puzzle.is_numbered(near) { found.has(near) }
-    }
-
     invariant are_settled(board, bubble, found)
 
     if are_distinct(board, bubble, other)
