@@ -19,7 +19,11 @@ view Page() {
 
   <main
     class="game"
-    on.keydown={if @listener.press(event, keys.commands) is some(action) { keys.perform(action) }}
+    on.keydown={
+      if @listener.press(event, keys.commands) is some(action) {
+        keys.perform(action, event.repeat)
+      }
+    }
   >
     <Masthead/>
     <Advice/>

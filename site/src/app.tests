@@ -2,7 +2,7 @@
 // 0, 6, 1, 2, 3, 5.
 import test_tabs { css, wait }
 import ./playing { play }
-import ./point
+import ./point { Point }
 
 with test_tabs
 
@@ -115,7 +115,7 @@ test "a number has a lit dot for each settled neighbor" {
   player = play(3)
   reach = player.level.grain() * 0.26
   dots = [-90.0, 30.0, 150.0].map(
-    degrees => player.cell(6).plus(point.Point.at_angle(degrees.to_radians(), reach))
+    degrees => player.cell(6).plus(Point.at_angle(degrees.to_radians(), reach))
   )
   expect dots.map(dot => player.color(dot).a == 255) == [true, true, false]
   player.drag([6, 7])

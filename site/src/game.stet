@@ -100,7 +100,7 @@ pub fn drag_to(place: Point) {
 }
 
 pub fn lift() {
-  var ended = @press.take() else return
+  var ended = copy @press else return
   ended.lift(@level.foam)
   commit(ended.board)
   @refusal = ended.refusal

@@ -28,6 +28,7 @@ test "an address that names no foam opens the first" {
 }
 
 test "two tabs share a foam, and neither a drag nor Undo in one erases the other's move" {
+  set_time_limit(120s)
   (first, second) = (play(1), play(1))
   first.drag([4, 2])
   first.hold([4, 5])

@@ -19,7 +19,10 @@ pub const commands: List<Command<Action>> = [
   Command { id: :redo, label: "Redo", keys: "mod+shift+z" },
 ]
 
-pub fn perform(action: Action) {
+pub fn perform(action: Action, is_repeat: Bool) {
+  // A key that's held a moment too long mustn't give the whole foam away, or take its own mark
+  // back.
+  if is_repeat and action is :hint | :mark(_) { return }
   match action {
     :go(heading) => game.aim_at(cursor.next_wall(game.level.foam, game.aimed_wall, heading))
     :mark(tool) => game.mark_aimed_wall(tool)

@@ -34,3 +34,10 @@ test "keys do nothing to the foam while the rules are open" {
   for key in ["h", "h"] { player.tab.press(key) }
   expect player.status() == "2 cells still need a number."
 }
+
+test "holding the hint key gives just one hint" {
+  player = play(1)
+  player.tab.key_down("h")
+  for _ in 0..3 { player.tab.key_repeat("h") }
+  expect player.tab.is_visible("Do it") and player.tab.is_disabled("Undo")
+}
