@@ -1,6 +1,6 @@
 // The first foam is a 3 (cell 4) in a ring of 1s (cells 0, 1 and 3) and blanks, in the order
 // 0, 6, 1, 2, 3, 5.
-import test_tabs { css, wait }
+import test_tabs { TestColor, css, wait }
 import ./playing { play }
 import ./point { Point }
 
@@ -27,6 +27,19 @@ test "a crowded bubble is red until the cell is let go" {
   player.click(player.cell(5))
   expect player.status() == "3 cells still need a number."
   expect player.soap(0).r < 2 * player.soap(0).g
+}
+
+test "two blank cells that are kept apart crowd a 1, though either could join its other neighbor" {
+  player = play(2)
+  extra_dot = player.cell(7).plus(Point { y: player.level.grain() * 0.26 })
+  player.tab.click("Keep")
+  for (a, b) in [(7, 3), (7, 8)] { player.click(player.wall(a, b)) }
+  expect player.status() == "4 cells still need a number." and player.color(extra_dot).a < 255
+  player.click(player.wall(3, 8))
+  expect player.status() == "The red 1 is crowded: it touches 2 different bubbles."
+  expect [0, 1, 4, 5, 7].filter(cell => player.soap(cell).r > 2 * player.soap(cell).g) == [7]
+  expect player.color(extra_dot) == TestColor { r: 255, g: 107, b: 107, a: 255 }
+  expect player.tab.texts(css(".network li"))[4] == "A 1 has 2"
 }
 
 test "a wall between two numbers won't pop" {

@@ -14,8 +14,8 @@ pub fn draw_board(pen: Pen, level: Level, board: Board) {
   for wall in 0..foam.walls.size { draw_wall(pen, level, board, wall) }
   for skin in film.skins {
     number = board.puzzle.numbers[skin.bubble] else continue
-    settled = neighbors.settled(board, skin.bubble).size
-    soap.draw_tally(pen, skin.label, number, settled, level.grain())
+    lit = neighbors.sure_count(board, skin.bubble)
+    soap.draw_tally(pen, skin.label, number, lit, level.grain())
     soap.draw_number(pen, skin.label, number, level.grain())
   }
 }

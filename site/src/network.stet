@@ -4,7 +4,7 @@ import ./foam { Foam }
 import ./neighbors
 import ./point { Point, average }
 
-pub data Node { key bubble: Int, place: Point, neighbors: List<Int> }
+pub data Node { key bubble: Int, place: Point, sure_count: Int }
 
 // A link bends through `via`, toward a wall that its two bubbles share.
 pub data Link { from: Int, to: Int, via: Point }
@@ -15,9 +15,9 @@ pub fn Network.new(foam: Foam, board: Board) -> Network {
   var network = Network { nodes: [], links: [], node_radius: min(foam.cell_width * 0.28, 0.13) }
   var blanks = Set<Int>()
   for bubble in board.puzzle.numbered_cells() {
-    settled = neighbors.settled(board, bubble)
-    network.nodes.push(Node { bubble, place: heart(foam, board, bubble), neighbors: settled })
-    for other in settled {
+    sure_count = neighbors.sure_count(board, bubble)
+    network.nodes.push(Node { bubble, place: heart(foam, board, bubble), sure_count })
+    for other in neighbors.settled(board, bubble) {
       is_blank = not board.puzzle.is_numbered(other)
       if is_blank { blanks.add(other) }
       if is_blank or bubble < other { network.links.push(link(foam, board, bubble, other)) }
@@ -25,7 +25,7 @@ pub fn Network.new(foam: Foam, board: Board) -> Network {
   }
 
   for bubble in blanks {
-    network.nodes.push(Node { bubble, place: heart(foam, board, bubble), neighbors: [] })
+    network.nodes.push(Node { bubble, place: heart(foam, board, bubble), sure_count: 0 })
   }
 
   network.links = network.links.map(link => network.steered_clear(link))

@@ -38,7 +38,7 @@ pub view NetworkView() {
     ></canvas>
     <ul class="sr-only">
       for node in @network.nodes {
-        if @numbers[node.bubble] is some(number) { <li>"A {number} has {node.neighbors.size}"</li> }
+        if @numbers[node.bubble] is some(number) { <li>"A {number} has {node.sure_count}"</li> }
       }
     </ul>
   </section>
@@ -81,7 +81,7 @@ fn draw_node(pen: Pen, level: Level, board: Board, node: Node, radius: F64) {
   soap = soap_of(level, board, node.bubble)
   bright = tint(0.8, soap.chroma, soap.hue)
   number = board.puzzle.numbers[node.bubble]
-  share = number.map(wanted => F64(node.neighbors.size) / F64(wanted)) else 0.0
+  share = number.map(wanted => F64(node.sure_count) / F64(wanted)) else 0.0
 
   paint.circle(pen, node.place, radius)
   paint.fill(pen, if share >= 1.0 { bright } else { tint(0.3, soap.chroma * 0.4, soap.hue) })

@@ -19,7 +19,7 @@ pub fn describe(board: Board) -> Text {
 
   crowded = crowded_bubbles(board)
   if crowded is [bubble] {
-    count = neighbors.settled(board, bubble).size
+    count = neighbors.sure_count(board, bubble)
     return "The red {list_numbers(board, crowded)} is crowded: it touches {count} different bubbles."
   }
 
@@ -33,7 +33,7 @@ pub fn describe(board: Board) -> Text {
   }
 
   short =
-    bubbles.filter(bubble => board.puzzle.numbers[bubble] != neighbors.settled(board, bubble).size)
+    bubbles.filter(bubble => board.puzzle.numbers[bubble] != neighbors.sure_count(board, bubble))
   verb = if short.size == 1 { "has" } else { "have" }
   "Every cell is taken, but the {list_numbers(board, short)} with unlit dots {verb} too few neighbors."
 }
