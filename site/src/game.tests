@@ -1,4 +1,6 @@
-import test_tabs { css, open_tab }
+import test_tabs { BrowserTab, css, open_blank_tab, open_tab }
+import ./catalog { foam_count }
+import ./grids { solved }
 import ./playing { play }
 
 with test_tabs
@@ -11,6 +13,41 @@ test "solving a foam leads on to the next, which has nothing to undo" {
   expect player.tab.texts(css(".place")) == ["Foam 2 of 36 · First breaths"]
   expect player.tab.address() == "/?foam=2" and player.tab.is_visible("A neighbor counts once")
   expect player.status() == "4 cells still need a number." and player.tab.is_disabled("Undo")
+}
+
+test "a foam whose cells are all taken isn't recorded while its counts are wrong" {
+  player = play(1)
+  player.drag([4, 2, 4, 6])
+  player.drag([0, 5])
+  expect player.status() == "The red 1 and 1 are crowded: they touch too many bubbles."
+  player.tab.click("Foams")
+  expect player.tab.is_visible("0 of 36 solved")
+}
+
+// Opens a foam in a browser that has saved these marks for it, as the first release wrote them.
+fn return_to(foam: Int, marks: [Text]) -> BrowserTab {
+  quoted = marks.map(mark => "\"{mark}\"").join(",")
+  tab = open_blank_tab()
+  tab.store(:local, "progress", `{"marks":[[` + "{foam},[{quoted}]" + `]],"solved":[2,3]}`)
+  tab.visit("/?foam={foam}")
+  tab
+}
+
+test "progress that the first release saved is still read" {
+  tab = return_to(1, List.filled(10, "faint") + ["popped", "kept"])
+  expect tab.texts(css("#status")) == ["2 cells still need a number."]
+  tab.click("Foams")
+  expect tab.is_visible("2 of 36 solved") and tab.is_visible("Foam 3, solved")
+}
+
+// The other tests of the catalog run as native code, whose sines may not be quite a browser's.
+test "the page accepts each foam's answer, so it lays out the foams that were tested" {
+  set_time_limit(120s)
+  foam = each(1..=foam_count)
+  answer = solved(catalog.load(foam).puzzle)
+  tab = return_to(foam, answer.marks.map(mark => "{mark.name}"))
+  bubbles = answer.puzzle.numbered_cells().size
+  expect tab.texts(css("#status")) == ["All {bubbles} bubbles have just the neighbors they wanted."]
 }
 
 test "a later visit finds the same foam, as it was left" {
