@@ -1,5 +1,6 @@
 import math { pi }
 import ./catalog { foam_count, load }
+import ./exhaustive { neighbors_of }
 import ./grids { solved }
 
 fn length_of(film: Film, pieces: [(Int, Int)]) -> F64 {
@@ -23,7 +24,8 @@ fn roundness(film: Film) -> F64 {
 test "a foam that has rounded out still shows its solution" {
   set_time_limit(120s)
   level = load(each(1..=foam_count))
-  before = Film(level.foam, solved(level.puzzle).bubble_of)
+  answer = solved(level.puzzle).bubble_of
+  before = Film(level.foam, answer)
   var rounding = Rounding(before)
   rounding.advance_to(steps_to_settle)
   film = rounding.film
@@ -31,11 +33,13 @@ test "a foam that has rounded out still shows its solution" {
   for skin in film.skins {
     expect film.outlines(skin)
       .all(outline => outline.all(bead => max(bead.x.abs(), bead.y.abs()) < 1.04))
+    neighbors = neighbors_of(level.puzzle, answer, skin.bubble)
     for other in film.skins {
       loops_round_it = film.outlines(skin).count(outline => other.label.is_inside(outline))
       expect (loops_round_it % 2 == 1) == (other.bubble == skin.bubble)
       theirs = Set.of(pieces_of(other))
       shared = pieces_of(skin).filter(((from, to)) => theirs.has((to, from)))
+      expect shared.is_empty() != neighbors.has(other.bubble)
       if not shared.is_empty() { expect length_of(film, shared) / film.cell_width > 0.2 }
     }
   }
