@@ -42,3 +42,25 @@ fn is_in_one_piece(puzzle: Puzzle, owner: [Int], home: Int) -> Bool {
 
   piece.size == owner.count(bubble => bubble == home)
 }
+
+// Every way in which the numbered bubbles could grow over the loose cells, whatever their counts.
+pub fn all_growths(puzzle: Puzzle, bubble_of: [Int]) -> List<List<Int>> {
+  var stages: List<List<Int>> = [bubble_of]
+  for _ in 0..bubble_of.count(bubble => not puzzle.is_numbered(bubble)) {
+    var next = Set<List<Int>>()
+    for stage in stages {
+      for wall in puzzle.walls {
+        for (from, to) in [(wall.a, wall.b), (wall.b, wall.a)] {
+          if not puzzle.is_numbered(stage[from]) or puzzle.is_numbered(stage[to]) { continue }
+          var grown = copy stage
+          grown[to] = stage[from]
+          next.add(grown)
+        }
+      }
+    }
+
+    stages = next.keys()
+  }
+
+  stages
+}

@@ -22,6 +22,15 @@ test "a hint stars a cell and rings the reason, and asking again makes the move"
   expect player.status() == "2 cells still need a number." and gold_cells(player, Point {}) == []
 }
 
+test "a hint rings the number that would fall short" {
+  player = play(3)
+  player.tab.click("Hint")
+  expect player.status()
+    == "Only one bubble can take the starred cell. Any other would leave the ringed 3 short of neighbors."
+  expect gold_cells(player, Point {}) == [3]
+  expect gold_cells(player, Point { x: player.level.grain() * 0.35 }) == [4]
+}
+
 test "a hint points out a mistake first, and goes when the board changes" {
   player = play(1)
   player.drag([0, 5])

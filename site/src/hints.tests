@@ -1,5 +1,6 @@
+import random
 import ./catalog { foam_count, load }
-import ./grids { played }
+import ./grids { played, solved }
 import ./moves { Tool }
 import ./neighbors { is_solved }
 import ./status { crowded_bubbles }
@@ -8,6 +9,17 @@ fn said(board: Board) -> Text { explain(board, hint_for(board) else return "") }
 
 expect said(played("11.")) == "Only one bubble can take the starred cell. No other can reach it."
 expect said(played("11.", kept: [(1, 2)])) == "The gold wall has been kept, but it isn’t real."
+
+fn reason(crowded: List<Int>, short: List<Int>) -> Text {
+  reason_for(played("1234."), Step { cell: 4, bubble: 3, crowded, short })
+}
+
+test reason {
+  [1], []    => "Any other would crowd the ringed 2."
+  [], [2]    => "Any other would leave the ringed 3 short of neighbors."
+  [0], [3]   => "Any other would crowd the ringed 1, or leave the ringed 4 short of neighbors."
+  [0, 1], [] => "Any other would crowd a ringed number."
+}
 
 test "hints alone solve every foam, and nothing is called crowded on the way" {
   set_time_limit(120s)
@@ -28,4 +40,32 @@ test "hints lead out of any mess" (taps: List<(u8, Tool)>) {
 
   for _ in 0..2 * board.marks.size { board = follow(board, hint_for(board) else break) }
   expect is_solved(board)
+}
+
+test "on every foam, hints point at just the wrong marks, and then finish from the right ones" {
+  set_time_limit(120s)
+  number = each(1..=foam_count)
+  answer = solved(load(number).puzzle)
+  var board = Board(answer.puzzle)
+  var rng = random.new(number)
+  for _ in 0..board.marks.size / 2 {
+    tool = if rng.chance(0.7) { Tool.pop } else { Tool.keep }
+    board = moves.toggle(board, rng.below(board.marks.size), tool) catch _ { continue }
+  }
+
+  marks = copy board.marks
+  for wall, mark in marks {
+    if mark == :faint or (mark == :popped) == answer.is_inside_a_bubble(wall) { continue }
+    expect hint_for(board) == Hint.wrong_wall(wall)
+    board = follow(board, :wrong_wall(wall))
+    expect board.marks[wall] == :faint
+  }
+
+  for _ in answer.bubble_of {
+    hint = hint_for(board) else break
+    expect hint is :forced(step) and answer.bubble_of[step.cell] == step.bubble
+    board = follow(board, hint)
+  }
+
+  expect board.bubble_of == answer.bubble_of
 }
