@@ -43,6 +43,8 @@ pub spec fn grows_into(bubble_of: [Int], owner: [Int]) -> Bool {
 }
 
 pub fn Board.new(puzzle: Puzzle) -> Board {
+  claim result.puzzle == puzzle and result.marks.all(mark => mark == :faint)
+
   Board { puzzle, marks: List.filled(puzzle.walls.size, Mark.faint), bubble_of: puzzle.cells() }
 }
 
@@ -95,8 +97,21 @@ fn merged(puzzle: Puzzle, bubble_of: [Int], first: Int, second: Int) -> List<Int
 }
 
 pub fn Board.with_mark(self, wall: Int, mark: Mark) -> Board {
+  require 0 <= wall < @marks.size
+  claim if succeeds {
+    result.puzzle == @puzzle and result.marks == @marks.with_item_at(wall, mark)
+  }
+
+  claim if fails {
+    every owner: List<Int> { not fits(@puzzle, @marks.with_item_at(wall, mark), owner) }
+  }
+
+  // Nobody is ever stuck with a mark.
+  claim if mark == :faint { succeeds }
+
   var marks = copy @marks
   marks[wall] = mark
+  prove if mark == :faint { fits(@puzzle, marks, @bubble_of) }
   Board.marked(@puzzle, marks)
 }
 

@@ -2,7 +2,7 @@
 // or kept as a single step to undo.
 import ./board { Board, Refusal }
 import ./foam { Foam }
-import ./moves { Tool }
+import ./moves { Tool, spares_kept_walls }
 import ./point { Point }
 
 // These are shares of a cell's width.
@@ -28,6 +28,9 @@ pub fn Gesture.new(foam: Foam, board: Board, tool: Tool, place: Point) -> Gestur
 }
 
 pub fn Gesture.move_to(edit self, foam: Foam, place: Point) {
+  // No drag pops a kept wall, wherever it goes.
+  claim spares_kept_walls(old @board, @board)
+
   distance = @place.distance_to(place) / foam.cell_width
   if not @is_drag and distance < tap_slack { return }
   @is_drag = true
@@ -35,6 +38,8 @@ pub fn Gesture.move_to(edit self, foam: Foam, place: Point) {
   // A quick hand can cross several cells between two events.
   samples = (distance / sample_gap).ceil().to_int_clamped(1, 1000)
   for sample in 0..=samples {
+    invariant spares_kept_walls(old @board, @board)
+
     @drag_over(foam, @place.toward(place, F64(sample) / F64(samples))) catch refusal {
       @refusal = refusal
     }
@@ -58,6 +63,8 @@ fn Gesture.tap(edit self, foam: Foam) {
 }
 
 fn Gesture.drag_over(edit self, foam: Foam, place: Point) {
+  claim spares_kept_walls(old @board, @board)
+
   match @tool {
     :pop => @blow_toward(foam, place)
     :keep => @keep_walls_at(foam, place)
@@ -75,7 +82,11 @@ fn Gesture.blow_toward(edit self, foam: Foam, place: Point) {
 }
 
 fn Gesture.keep_walls_at(edit self, foam: Foam, place: Point) {
+  claim spares_kept_walls(old @board, @board)
+
   for wall in 0..foam.walls.size {
+    invariant spares_kept_walls(old @board, @board)
+
     is_open = @board.marks[wall] == :faint and not @board.is_inside_a_bubble(wall)
     if is_open and foam.middle(wall).distance_to(place) < keep_reach * foam.cell_width {
       @board = @board.with_mark(wall, :kept)

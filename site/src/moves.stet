@@ -1,5 +1,5 @@
 // The things that a player can do to a board. Each fails with a Refusal if it would break a rule.
-import ./board { Board, Mark, Refusal }
+import ./board { Board, Mark, Refusal, fits }
 
 pub table Tool | mark: Mark {
   pop          | :popped
@@ -12,6 +12,11 @@ pub fn Tool.other(self) -> Tool {
 
 // Gives a wall the tool's mark, or makes it faint again if it has that already.
 pub fn toggle(board: Board, wall: Int, tool: Tool) -> Board {
+  claim if succeeds {
+    result.puzzle == board.puzzle
+      and every i, mark in board.marks { i == wall or result.marks[i] == mark }
+  }
+
   mark = board.marks[wall]
 
   // A wall that a bubble has flowed round is gone already. Leaving it unmarked means that putting
@@ -20,9 +25,18 @@ pub fn toggle(board: Board, wall: Int, tool: Tool) -> Board {
   board.with_mark(wall, if mark == tool.mark { :faint } else { tool.mark })
 }
 
+// Whether these are boards for one puzzle, and each wall that was kept is still kept.
+pub spec fn spares_kept_walls(before: Board, after: Board) -> Bool {
+  after.puzzle == before.puzzle and every i, mark in before.marks {
+    if mark == :kept { after.marks[i] == :kept }
+  }
+}
+
 // Grows the bubble that `source` is in by one cell, if there's a faint wall between them. A
 // numbered bubble can take a blank cell from another.
 pub fn blow(board: Board, source: Int, cell: Int) -> Board {
+  claim if succeeds { spares_kept_walls(board, result) }
+
   if board.bubble_of[source] == board.bubble_of[cell] { return board }
   wall = way_in(board, board.bubble_of[source], cell) else return board
   is_contested = board.is_claimed(source) and board.is_claimed(cell)
@@ -40,15 +54,37 @@ fn way_in(board: Board, bubble: Int, cell: Int) -> Int? {
 
 // Takes a blank cell out of its bubble. The rest stays in one piece if it can.
 pub fn release(board: Board, cell: Int) -> Board {
+  claim succeeds and spares_kept_walls(board, result)
+  claim succeeds and every i, wall in board.puzzle.walls {
+    if not board.puzzle.is_numbered(cell) and wall.across_from(cell) is not none {
+      result.marks[i] != :popped
+    }
+  }
+
+  // Mending the rest pops no wall that stood between two bubbles.
+  claim succeeds and fits(board.puzzle, result.marks, board.bubble_of)
+
   if board.puzzle.is_numbered(cell) { return board }
   var rest = copy board
   for i, wall in board.puzzle.walls {
+    invariant spares_kept_walls(board, rest) and fits(board.puzzle, rest.marks, board.bubble_of)
+    invariant every j, other in board.puzzle.walls {
+      if rest.marks[j] == :popped {
+        board.marks[j] == :popped and (j >= i or other.across_from(cell) is none)
+      }
+    }
+
     if board.marks[i] == :popped and wall.across_from(cell) is not none {
       rest = rest.with_mark(i, :faint)
     }
   }
 
   for i, wall in board.puzzle.walls {
+    invariant spares_kept_walls(board, rest) and fits(board.puzzle, rest.marks, board.bubble_of)
+    invariant every j, other in board.puzzle.walls {
+      if rest.marks[j] == :popped { other.across_from(cell) is none }
+    }
+
     is_torn = board.is_inside_a_bubble(i) and not rest.is_inside_a_bubble(i)
     if is_torn and wall.across_from(cell) is none { rest = rest.with_mark(i, :popped) }
   }

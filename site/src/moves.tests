@@ -32,3 +32,34 @@ test "a bubble that loses a cell holds together where it can" {
   expect board.bubble_of == [0, 1, 0, 0]
   expect release(played("1..", popped: [(0, 1), (1, 2)]), 1).bubble_of == [0, 1, 2]
 }
+
+// Each names a wall. A drag crosses it, and the cell that's let go is on one side of it.
+type Move = tap(u8, Tool) | drag(u8) | drag_back(u8) | let_go(u8)
+
+fn made(board: Board, move: Move) -> Board {
+  walls = board.puzzle.walls
+  match move {
+    :tap(i, tool) => toggle(board, Int(i) % walls.size, tool)
+    :drag(i) => blow(board, walls[Int(i) % walls.size].a, walls[Int(i) % walls.size].b)
+    :drag_back(i) => blow(board, walls[Int(i) % walls.size].b, walls[Int(i) % walls.size].a)
+    :let_go(i) => release(board, walls[Int(i) % walls.size].b)
+  }
+}
+
+test "after any moves, each popped wall is needed, and letting a cell go parts no others" (
+  moves: List<Move>,
+) {
+  var board = played("2.../..2./2...")
+  for move in moves {
+    board = made(board, move) catch _ { continue }
+    expect board.marks.count(mark => mark == :popped) == 12 - Set.of(board.bubble_of).size
+  }
+
+  for cell in [1, 5, 10] {
+    rest = release(board, cell)
+    for i, wall in board.puzzle.walls {
+      expect rest.is_inside_a_bubble(i)
+        == (board.is_inside_a_bubble(i) and wall.across_from(cell) is none)
+    }
+  }
+}

@@ -8,6 +8,10 @@ pub table explain(refusal: Refusal) -> Str {
 }
 
 pub fn crowded_bubbles(board: Board) -> List<Int> {
+  claim every cell in 0..board.puzzle.cell_count() {
+    result.has(cell) == neighbors.is_crowded(board, cell)
+  }
+
   board.puzzle.numbered_cells().filter(bubble => neighbors.is_crowded(board, bubble))
 }
 
