@@ -42,6 +42,31 @@ pub spec fn grows_into(bubble_of: [Int], owner: [Int]) -> Bool {
   every cell in 0..bubble_of.size { owner[bubble_of[cell]] == owner[cell] }
 }
 
+// Whatever passes through every popped wall is the same all over a bubble.
+pub proof fn is_in_one_piece(board: Board, is_wet: [Bool], cell: Int) {
+  require is_wet.size == board.bubble_of.size, 0 <= cell < is_wet.size
+  require every i, wall in board.puzzle.walls {
+    if board.marks[i] == :popped { is_wet[wall.a] == is_wet[wall.b] }
+  }
+
+  claim is_wet[cell] == is_wet[board.bubble_of[cell]]
+
+  // Otherwise the part that's like `cell` could be a bubble of its own.
+  if is_wet[cell] != is_wet[board.bubble_of[cell]] {
+    split = range_list(0, is_wet.size)
+      .map(
+        other => if board.bubble_of[other] == board.bubble_of[cell]
+            and is_wet[other] == is_wet[cell] {
+          cell
+        } else {
+          board.bubble_of[other]
+        }
+      )
+    prove fits(board.puzzle, board.marks, split)
+    prove grows_into(board.bubble_of, split)
+  }
+}
+
 pub fn Board.new(puzzle: Puzzle) -> Board {
   claim result.puzzle == puzzle and result.marks.all(mark => mark == :faint)
 

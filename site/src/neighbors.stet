@@ -9,7 +9,7 @@ pub spec fn neighbor_count(puzzle: Puzzle, owner: [Int], bubble: Int) -> Int {
   range_list(0, owner.size).count(other => share_a_wall(puzzle, owner, bubble, other))
 }
 
-spec fn share_a_wall(puzzle: Puzzle, owner: [Int], bubble: Int, other: Int) -> Bool {
+pub spec fn share_a_wall(puzzle: Puzzle, owner: [Int], bubble: Int, other: Int) -> Bool {
   require owner.size == puzzle.cell_count()
 
   other != bubble and any wall in puzzle.walls {
