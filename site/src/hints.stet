@@ -1,13 +1,27 @@
 // Help for a player who's stuck. A hint first says where to look, and can then make the move.
 import ./board { Board }
 import ./moves
-import ./solver { Step }
+import ./solver { Step, follows_from, is_answer }
 import ./status { list_numbers }
 
 pub type Hint = wrong_wall(wall: Int) | forced(step: Step)
 
 // A mistake comes first, since nothing that's worked out from it can be trusted.
 pub fn hint_for(board: Board) -> Hint? {
+  // A wall is only called wrong if its mark is wrong in every answer.
+  claim every answer: Board {
+    if result is some(:wrong_wall(wall)) and is_answer(board.puzzle, answer) {
+      board.marks[wall] == (if answer.is_inside_a_bubble(wall) { :kept } else { :popped })
+    }
+  }
+
+  // However the player goes on, giving the starred cell to another bubble harms a ringed number.
+  claim every ending: Board {
+    if result is some(:forced(step)) and follows_from(board.puzzle, board.bubble_of, ending) {
+      step.is_true_of(ending)
+    }
+  }
+
   solution = try solver.solve(board.puzzle)
   for i, wall in board.puzzle.walls {
     is_real = solution[wall.a] != solution[wall.b]

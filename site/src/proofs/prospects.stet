@@ -139,7 +139,7 @@ proof fn ones_are_listed(bubbles: Bubbles) {
   ones_below(bubbles, 64)
 }
 
-proof fn decided_once(options: Bubbles, first: Int, second: Int) {
+pub proof fn decided_once(options: Bubbles, first: Int, second: Int) {
   require is_decided(options), has_bit(options, first), has_bit(options, second)
   claim first == second
 
