@@ -1,16 +1,29 @@
 import ./catalog { foam_count, load }
+import ./grids { scribbled }
 import ./solver { solve }
+
+fn check_outlines(film: Film, foam: Foam, bubble_of: [Int]) {
+  for skin in film.skins {
+    for cell, bubble in bubble_of {
+      loops_round_it = film.outlines(skin).count(outline => foam.center(cell).is_inside(outline))
+      expect (loops_round_it % 2 == 1) == (bubble == skin.bubble)
+    }
+  }
+}
 
 test "each bubble's outline holds its own cells and no others" {
   level = load(each(1..=foam_count))
   solution = solve(level.puzzle) else panic("every foam has a solution")
   film = Film(level.foam, solution)
   expect film.skins.size == level.puzzle.numbered_cells().size
-  for skin in film.skins {
-    for cell, bubble in solution {
-      loops_round_it =
-        film.outlines(skin).count(outline => level.foam.center(cell).is_inside(outline))
-      expect (loops_round_it % 2 == 1) == (bubble == skin.bubble)
-    }
-  }
+  check_outlines(film, level.foam, solution)
+}
+
+test "so does that of any bubble that a player makes on the way" {
+  number = each(1..=foam_count)
+  level = load(number)
+  bubble_of = scribbled(level.puzzle, 2 * level.puzzle.walls.size, number).bubble_of
+  film = Film(level.foam, bubble_of)
+  expect film.skins.size == Set.of(bubble_of).size
+  check_outlines(film, level.foam, bubble_of)
 }

@@ -1,5 +1,7 @@
 // Puzzles on a square grid, which are easy to work out by hand.
+import random
 import ./board { Board, Mark }
+import ./moves { Tool }
 import ./puzzle { Puzzle, Wall }
 import ./solver
 
@@ -37,4 +39,16 @@ pub fn solved(puzzle: Puzzle) -> Board {
   } else {
     Mark.faint
   }))
+}
+
+// A puzzle on which walls have been tapped at random, with either tool.
+pub fn scribbled(puzzle: Puzzle, taps: Int, seed: Int) -> Board {
+  var board = Board(puzzle)
+  var rng = random.new(seed)
+  for _ in 0..taps {
+    tool = if rng.chance(0.5) { Tool.pop } else { Tool.keep }
+    board = moves.toggle(board, rng.below(board.marks.size), tool) catch _ { continue }
+  }
+
+  board
 }

@@ -1,6 +1,5 @@
-import random
 import ./catalog { foam_count, load }
-import ./grids { played, solved }
+import ./grids { played, scribbled, solved }
 import ./moves { Tool }
 import ./neighbors { is_solved }
 import ./status { crowded_bubbles }
@@ -46,13 +45,7 @@ test "on every foam, hints point at just the wrong marks, and then finish from t
   set_time_limit(120s)
   number = each(1..=foam_count)
   answer = solved(load(number).puzzle)
-  var board = Board(answer.puzzle)
-  var rng = random.new(number)
-  for _ in 0..board.marks.size / 2 {
-    tool = if rng.chance(0.7) { Tool.pop } else { Tool.keep }
-    board = moves.toggle(board, rng.below(board.marks.size), tool) catch _ { continue }
-  }
-
+  var board = scribbled(answer.puzzle, answer.marks.size / 2, number)
   marks = copy board.marks
   for wall, mark in marks {
     if mark == :faint or (mark == :popped) == answer.is_inside_a_bubble(wall) { continue }

@@ -11,4 +11,7 @@ expect describe(played("21./...", popped: [(4, 5)], kept: [(1, 2), (1, 4), (2, 5
 expect describe(played("131"))
   == "Every cell is taken, but the 3 with unlit dots has too few neighbors."
 
+expect describe(played("231"))
+  == "Every cell is taken, but the 2 and 3 with unlit dots have too few neighbors."
+
 expect describe(played("121")) == "All 3 bubbles have just the neighbors they wanted."
