@@ -62,6 +62,27 @@ test "a kept wall is drawn solid, and stops a drag" {
   expect player.color(player.wall(4, 5)).a == 255 and player.color(player.wall(4, 6)).a == 255
 }
 
+test "Shift gives the other tool" {
+  player = play(1)
+  player.tab.key_down("shift")
+  player.click(player.wall(4, 5))
+  expect player.status() == "3 cells still need a number." and player.tab.is_enabled("Undo")
+  player.tab.click("Keep")
+  player.click(player.wall(4, 6))
+  expect player.status() == "2 cells still need a number."
+}
+
+test "a drag can't go round a kept wall, and says why" {
+  player = play(2)
+  player.tab.click("Keep")
+  player.click(player.wall(7, 8))
+  player.tab.click("Pop")
+  player.drag([7, 3, 8])
+  expect player.status() == "A kept wall can't have the same bubble on both sides."
+  player.tab.reload()
+  expect player.status() == "3 cells still need a number."
+}
+
 test "a whole drag is one step to undo, and so is starting over" {
   player = play(1)
   player.drag([4, 2, 4, 5])
@@ -100,6 +121,19 @@ test "a finished foam's colors shift, unless the player has asked for less motio
   first = player.color(player.cell(5))
   wait(2s)
   expect first.a > 0 and (player.color(player.cell(5)) == first) == is_still
+}
+
+test "a finished foam is drawn rounded out, so its top bubble bulges beyond the cells" {
+  set_time_limit(120s)
+  player = play(1)
+  bulge = Point { x: 0.15, y: -0.95 }
+  expect player.level.foam.cell_at(bulge) is none
+  player.tab.set_reduced_motion(each(false, true))
+  player.solve()
+  wait(4s)
+  expect player.color(bulge).a > 0
+  player.tab.click("Undo")
+  expect player.color(bulge).a == 0
 }
 
 test "the foam and its buttons fit the window" {

@@ -59,6 +59,54 @@ test "a later visit finds the same foam, as it was left" {
   expect player.status() == "7 cells still need a number."
 }
 
+test "a foam that was only opened is the one to come back to, unless a link names another" {
+  tab = play(1).tab
+  for step in ["Foams", "Foam 21"] { tab.click(step) }
+  tab.visit("/")
+  expect tab.texts(css(".place")) == ["Foam 21 of 36 · Froth"]
+  tab.visit("/?foam=20")
+  expect tab.texts(css(".place")) == ["Foam 20 of 36 · Lather"]
+}
+
+test "a solved foam can be started over, and stays among the solved" {
+  player = play(1)
+  player.solve()
+  for step in ["Start over", "Undo", "Redo"] { player.tab.click(step) }
+  player.tab.reload()
+  player.drag([4, 5])
+  expect player.status() == "2 cells still need a number."
+  player.tab.click("Foams")
+  expect player.tab.is_visible("Foam 1, solved")
+}
+
+test "the game ends once the last unsolved foam is solved" {
+  player = play(1)
+  others = List.filled_by(foam_count - 1, i => "{i + 2}").join(",")
+  player.tab.store(:local, "progress", `{"marks":[],"solved":[` + others + `]}`)
+  player.solve()
+  expect player.tab.has_text(css(".advice"), "That’s all 36 of them")
+  expect not player.tab.is_visible("Next foam")
+}
+
+test "progress that can't be read gives a fresh game" {
+  player = play(1)
+  player.tab.store(:local, "progress", each("soap", `{"marks":[[1,["burst"]]]}`))
+  player.tab.reload()
+  player.drag([4, 5])
+  player.tab.reload()
+  expect player.status() == "2 cells still need a number."
+}
+
+test "a hint doesn't outlive its board, in another tab or on another foam" {
+  set_time_limit(120s)
+  (first, second) = (play(1), play(1))
+  first.tab.click("Hint")
+  second.drag([4, 2])
+  expect first.status() == "2 cells still need a number."
+  for step in ["Hint", "Foams", "Foam 2"] { first.tab.click(step) }
+  expect first.status() == "4 cells still need a number." and first.tab.is_visible("Hint")
+}
+
 test "an address that names no foam opens the first" {
   tab = open_tab("/?foam={each("0", "37", "soap")}")
   expect tab.texts(css(".place")) == ["Foam 1 of 36 · First breaths"]

@@ -1,5 +1,6 @@
 import test_tabs { css }
 import ./playing { play }
+import ./point { Point }
 
 with test_tabs
 
@@ -14,6 +15,18 @@ test "walls can be chosen, popped and kept from the keyboard" {
   player.point_at(player.wall(4, 5))
   player.tab.press("p")
   expect player.status() == "2 cells still need a number."
+}
+
+test "each arrow goes its own way, K keeps the wall there, and Ctrl+Shift+Z redoes that" {
+  (key, x, y) =
+    each(("left", -1.0, 0.0), ("right", 1.0, 0.0), ("up", 0.0, -1.0), ("down", 0.0, 1.0))
+  player = play(1)
+  start = player.wall(4, 5)
+  player.point_at(start)
+  for pressed in [key, "k", "ctrl+z", "ctrl+shift+z"] { player.tab.press(pressed) }
+  middles = player.level.puzzle.walls.map(wall => player.wall(wall.a, wall.b))
+  kept = middles.filter(place => player.color(place).a == 255)
+  expect kept is [place] and place.minus(start).dot(Point { x, y }) > 0.7 * place.distance_to(start)
 }
 
 test "Escape or Undo in the middle of a drag drops it" {
