@@ -136,7 +136,6 @@ pub fn Board.with_mark(self, wall: Int, mark: Mark) -> Board {
 
   var marks = copy @marks
   marks[wall] = mark
-  prove if mark == :faint { fits(@puzzle, marks, @bubble_of) }
   Board.marked(@puzzle, marks)
 }
 

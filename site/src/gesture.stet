@@ -38,8 +38,6 @@ pub fn Gesture.move_to(edit self, foam: Foam, place: Point) {
   // A quick hand can cross several cells between two events.
   samples = (distance / sample_gap).ceil().to_int_clamped(1, 1000)
   for sample in 0..=samples {
-    invariant spares_kept_walls(old @board, @board)
-
     @drag_over(foam, @place.toward(place, F64(sample) / F64(samples))) catch refusal {
       @refusal = refusal
     }
@@ -85,8 +83,6 @@ fn Gesture.keep_walls_at(edit self, foam: Foam, place: Point) {
   claim spares_kept_walls(old @board, @board)
 
   for wall in 0..foam.walls.size {
-    invariant spares_kept_walls(old @board, @board)
-
     is_open = @board.marks[wall] == :faint and not @board.is_inside_a_bubble(wall)
     if is_open and foam.middle(wall).distance_to(place) < keep_reach * foam.cell_width {
       @board = @board.with_mark(wall, :kept)

@@ -67,7 +67,6 @@ pub fn release(board: Board, cell: Int) -> Board {
   if board.puzzle.is_numbered(cell) { return board }
   var rest = copy board
   for i, wall in board.puzzle.walls {
-    invariant spares_kept_walls(board, rest) and fits(board.puzzle, rest.marks, board.bubble_of)
     invariant every j, other in board.puzzle.walls {
       if rest.marks[j] == :popped {
         board.marks[j] == :popped and (j >= i or other.across_from(cell) is none)
@@ -81,9 +80,6 @@ pub fn release(board: Board, cell: Int) -> Board {
 
   for i, wall in board.puzzle.walls {
     invariant spares_kept_walls(board, rest) and fits(board.puzzle, rest.marks, board.bubble_of)
-    invariant every j, other in board.puzzle.walls {
-      if rest.marks[j] == :popped { other.across_from(cell) is none }
-    }
 
     is_torn = board.is_inside_a_bubble(i) and not rest.is_inside_a_bubble(i)
     if is_torn and wall.across_from(cell) is none { rest = rest.with_mark(i, :popped) }

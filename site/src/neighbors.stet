@@ -121,7 +121,6 @@ pub fn sure_count(board: Board, bubble: Int) -> Int {
   }
 
   others = most_distinct(board, lasting_neighbors(board, bubble))
-  prove are_settled(board, bubble, others)
   prove every owner: List<Int> {
     if fits(board.puzzle, board.marks, owner) {
       neighbor_count(board.puzzle, owner, bubble) >= others.size
@@ -176,6 +175,7 @@ fn most_distinct(board: Board, bubbles: [Int]) -> List<Int> {
       rival.size <= max(with_it.size + 1, without_it.size)
     }
   } by {
+    // Any other choice either has this blank bubble or doesn't, so one of the searches covers it.
     if rival.find(blank) is some(at) {
       prove are_distinct_among(board, apart, rival.without(at))
     } else {

@@ -105,7 +105,6 @@ pub fn Survey.within_reach(self, options: [Bubbles]) -> List<Bubbles> {
       var arrivals = reached[cell]
       if arrivals == options[cell] { continue }
       for i, other in others {
-        invariant is_subset(reached[cell], arrivals)
         invariant every earlier in 0..i {
           is_subset(reached[others[earlier]] & options[cell], arrivals)
         }

@@ -196,12 +196,6 @@ fn flaw_if_given(survey: Survey, options: [Bubbles], cell: Int, bubble: Int) -> 
 
   var supposed: List<Bubbles> = copy options
   supposed[cell] = only(bubble)
-  prove every ending: Board {
-    if survey.allows(options, ending) and survey.position(ending.bubble_of[cell]) == bubble {
-      survey.allows(supposed, ending)
-    }
-  }
-
   survey.flaw_in(supposed)
 }
 

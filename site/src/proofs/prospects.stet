@@ -185,7 +185,6 @@ proof fn has_the_fewest(
   found = neighbors_in(ending, home).map(other => survey.position(other))
   prove every other in listed(outlook.certain) { found.has(other) } by {
     prove range_list(0, options.size)[survey.homes[other]] == survey.homes[other]
-    prove neighbors_in(ending, home).has(survey.homes[other])
     prove survey.position(survey.homes[other]) == other
   }
 
