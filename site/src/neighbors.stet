@@ -34,9 +34,16 @@ fn touching(board: Board, bubble: Int) -> List<Int> {
   }
 
   prove board.puzzle.cells() == range_list(0, board.bubble_of.size)
-  board.puzzle.cells().filter(
-    other => other != bubble and board.puzzle.walls.any(wall => divides(board, wall, bubble, other))
+  own_walls = board.puzzle.walls.filter(
+    wall => board.bubble_of[wall.a] == bubble or board.bubble_of[wall.b] == bubble
   )
+  prove every other in 0..board.bubble_of.size {
+    share_a_wall(board.puzzle, board.bubble_of, bubble, other)
+      == (other != bubble and own_walls.any(wall => divides(board, wall, bubble, other)))
+  }
+
+  board.puzzle.cells()
+    .filter(other => other != bubble and own_walls.any(wall => divides(board, wall, bubble, other)))
 }
 
 // Two bubbles can never become one if each has a number, or if a wall between them is kept.
