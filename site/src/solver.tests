@@ -62,7 +62,7 @@ fn numbered_for(walls: [Wall], answer: [Int]) -> Puzzle {
   Puzzle { numbers, walls }
 }
 
-// This is what makes a solution that the solver finds the only one, on foams too large to search.
+// These foams are too large to search, so each is checked against the answer that it was made from.
 test "no step ever rules out a solution" {
   set_time_limit(120s)
   seed = each(0..40)
