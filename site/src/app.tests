@@ -19,6 +19,12 @@ test "dragging from the 3 through the blank cells solves the first foam" {
   expect player.status() == "All 4 bubbles have just the neighbors they wanted."
 }
 
+test "a winning drag that runs on into another number is still a win" {
+  player = play(1)
+  player.drag([4, 2, 4, 5, 4, 6, 0])
+  expect player.status() == "All 4 bubbles have just the neighbors they wanted."
+}
+
 test "a crowded bubble is red until the cell is let go" {
   player = play(1)
   player.drag([0, 5])
