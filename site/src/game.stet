@@ -42,6 +42,9 @@ pub live is_untouched = @committed.marks.all(mark => mark == :faint)
 pub live can_undo = @history.can_undo()
 pub live can_redo = @history.can_redo()
 
+// A solved foam ignores the player, so anything that was left over from play would stay for good.
+tested claim if @is_solved { @refusal is none and @hint is none and @press is none }
+
 fn number_in_address() -> FoamNumber? { FoamNumber.of(try router.query("foam")?.to_int()) }
 
 pub fn open(chosen: FoamNumber) {
