@@ -106,7 +106,7 @@ pub fn lift() {
   var ended = copy @press else return
   ended.lift(@level.foam)
   commit(ended.board)
-  @refusal = ended.refusal
+  if not @is_solved { @refusal = ended.refusal }
 }
 
 pub fn cancel_press() {
