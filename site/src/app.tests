@@ -68,6 +68,16 @@ test "a kept wall is drawn solid, and stops a drag" {
   expect player.color(player.wall(4, 5)).a == 255 and player.color(player.wall(4, 6)).a == 255
 }
 
+test "a short drag across a kept wall doesn't pop it" {
+  player = play(1)
+  player.tab.click("Keep")
+  player.click(player.wall(4, 5))
+  player.tab.click("Pop")
+  across = player.cell(5).minus(player.cell(4))
+  player.swipe(player.wall(4, 5), across.times(35.0 / across.length()))
+  expect player.status() == "3 cells still need a number."
+}
+
 test "Shift gives the other tool" {
   player = play(1)
   player.tab.key_down("shift")

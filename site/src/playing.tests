@@ -51,6 +51,15 @@ pub fn Player.drag(self, cells: [Int]) {
   @tab.pointer_up()
 }
 
+// Presses, moves by this many pixels with `place` halfway along, and lets go.
+pub fn Player.swipe(self, place: Point, pixels: Point) {
+  from = @pixel(place).minus(pixels.times(0.5))
+  @tab.point_at(css("#foam"), from.x, from.y)
+  @tab.pointer_down()
+  @tab.point_at(css("#foam"), from.x + pixels.x, from.y + pixels.y)
+  @tab.pointer_up()
+}
+
 pub fn Player.status(self) -> Text { @tab.texts(css("#status"))[0] }
 
 // The color at a place, once any animation has died down.
