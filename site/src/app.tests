@@ -78,6 +78,34 @@ test "a short drag across a kept wall doesn't pop it" {
   expect player.status() == "3 cells still need a number."
 }
 
+test "whatever size the cells are on the screen, a drag spares a kept wall and a shaky tap pops it" {
+  set_time_limit(120s)
+  player = play(each(1, 13, 29))
+  (width, height) = each((390, 800), (1920, 1080))
+  player.tab.resize(width, height)
+  puzzle = player.level.puzzle
+  wall = puzzle.walls.first_where(it => puzzle.is_numbered(it.a) and not puzzle.is_numbered(it.b))
+    else panic("every foam has a blank cell beside a number")
+  place = player.wall(wall.a, wall.b)
+  player.tab.click("Keep")
+  player.click(place)
+  player.tab.click("Pop")
+  for pixels in [18.0, 26.0, 38.0] {
+    for degrees in 0..360 by 120 {
+      player.swipe(place, Point.at_angle(F64(degrees).to_radians(), pixels))
+      expect player.saved_marks(:kept) == 1
+    }
+  }
+
+  player.tab.click("Start over")
+  player.tab.click("Keep")
+  player.swipe(place, Point { x: 4.0, y: 4.0 })
+  expect player.saved_marks(:kept) == 1
+  player.tab.click("Pop")
+  player.swipe(place, Point { x: 4.0, y: 4.0 })
+  expect player.saved_marks(:kept) == 0 and player.saved_marks(:popped) == 1
+}
+
 test "Shift gives the other tool" {
   player = play(1)
   player.tab.key_down("shift")

@@ -1,9 +1,12 @@
 // Steps for page tests, which speak of cells and walls where a tab needs pixels.
+import json
 import test_tabs { BrowserTab, TestColor, css, open_tab, wait }
+import ./board { Mark }
 import ./catalog { FoamNumber }
 import ./grids { wall_between }
 import ./level { Level }
 import ./point { Point }
+import ./progress { Progress }
 import ./solver
 
 pub data Player { tab: BrowserTab, level: Level }
@@ -61,6 +64,12 @@ pub fn Player.swipe(self, place: Point, pixels: Point) {
 }
 
 pub fn Player.status(self) -> Text { @tab.texts(css("#status"))[0] }
+
+// How many walls have this mark in what the browser has saved.
+pub fn Player.saved_marks(self, mark: Mark) -> Int {
+  progress = json.decode<Progress>(@tab.stored(:local, "progress") else return 0)
+  progress.marks.values().sum(marks => marks.count(it => it == mark))
+}
 
 // The color at a place, once any animation has died down.
 pub fn Player.color(self, place: Point, canvas: Str = "#foam") -> TestColor {
