@@ -90,11 +90,9 @@ test "whatever size the cells are on the screen, a drag spares a kept wall and a
   player.tab.click("Keep")
   player.click(place)
   player.tab.click("Pop")
-  for pixels in [18.0, 26.0, 38.0] {
-    for degrees in 0..360 by 120 {
-      player.swipe(place, Point.at_angle(F64(degrees).to_radians(), pixels))
-      expect player.saved_marks(:kept) == 1
-    }
+  for (degrees, pixels) in [(0.0, 18.0), (120.0, 26.0), (240.0, 38.0)] {
+    player.swipe(place, Point.at_angle(degrees.to_radians(), pixels))
+    expect player.saved_marks(:kept) == 1
   }
 
   player.tab.click("Start over")

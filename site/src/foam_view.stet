@@ -17,6 +17,8 @@ fn fresh_pen() -> paint.Pen? { paint.fresh_pen(document.element("canvas#foam")) 
 
 fn prefers_stillness() -> Bool { Window.matches_media("(prefers-reduced-motion: reduce)") }
 
+fn pixel_of(event: PointerEvent) -> F64 { 2.0 * paint.half_view / event.width }
+
 fn place_of(event: PointerEvent) -> Point {
   Point { x: event.x / event.width - 0.5, y: event.y / event.height - 0.5 }.times(
     2.0 * paint.half_view
@@ -77,7 +79,7 @@ pub view FoamView() {
 
   fn follow(event: PointerEvent) {
     if @pointer is none { game.point_at(place_of(event)) }
-    if @pointer == event.id { game.drag_to(place_of(event)) }
+    if @pointer == event.id { game.drag_to(place_of(event), pixel_of(event)) }
   }
 
   fn end(event: PointerEvent, is_canceled: Bool = false) {

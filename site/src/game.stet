@@ -94,9 +94,9 @@ pub fn press_at(place: Point, chosen: Tool) {
   @press = Gesture(@level.foam, @committed, chosen, place)
 }
 
-pub fn drag_to(place: Point) {
+pub fn drag_to(place: Point, pixel: F64) {
   var moved = @press else return
-  moved.move_to(@level.foam, place)
+  moved.move_to(@level.foam, place, pixel)
   sound_pops(moved.board)
   @refusal = moved.refusal
   @press = moved

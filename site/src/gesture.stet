@@ -11,6 +11,9 @@ const sample_gap = 0.05
 const wall_margin = 0.08
 const keep_reach = 0.16
 
+// A hand shakes no more for a large cell, so a press that goes this far is always a drag.
+const tap_pixels = 15.0
+
 pub type Gesture {
   tool: Tool,
   // Where the pointer was last seen. Until a drag begins, that's where it went down.
@@ -27,12 +30,13 @@ pub fn Gesture.new(foam: Foam, board: Board, tool: Tool, place: Point) -> Gestur
   Gesture { tool, place, source: foam.cell_at(place), board }
 }
 
-pub fn Gesture.move_to(edit self, foam: Foam, place: Point) {
+// `pixel` is the width of one of the screen's pixels, in the foam's units.
+pub fn Gesture.move_to(edit self, foam: Foam, place: Point, pixel: F64) {
   // No drag pops a kept wall, wherever it goes.
   claim spares_kept_walls(old @board, @board)
 
   distance = @place.distance_to(place) / foam.cell_width
-  if not @is_drag and distance < tap_slack { return }
+  if not @is_drag and distance < min(tap_slack, tap_pixels * pixel / foam.cell_width) { return }
   @is_drag = true
 
   // A quick hand can cross several cells between two events.

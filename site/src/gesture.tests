@@ -13,9 +13,12 @@ fn strip() -> Foam {
   }
 }
 
+// The cells are 50 pixels wide on the screen.
+const pixel = 0.02
+
 fn swept(board: Board, tool: Tool, xs: [F64]) -> Gesture {
   var gesture = Gesture(strip(), board, tool, Point { x: xs[0], y: 0.5 })
-  for x in xs[1..] { gesture.move_to(strip(), Point { x, y: 0.5 }) }
+  for x in xs[1..] { gesture.move_to(strip(), Point { x, y: 0.5 }, pixel) }
   gesture.lift(strip())
   gesture
 }
