@@ -37,6 +37,13 @@ test "a blank cell behind a kept wall is drawn as a neighbor" {
   expect is_linked(player, 8, 7) and player.tab.texts(css(".network li"))[3] == "A 2 has 1"
 }
 
+test "the arrow keys pick out contacts too" {
+  // The cursor ends on a wall of the 2 in cell 0, away from the 3s in cells 4 and 6.
+  player = play(3)
+  player.arrow_to(0, 2)
+  expect is_linked(player, 0, 6) and not is_linked(player, 4, 6)
+}
+
 test "pointing at a bubble dims the contacts that aren't its own" {
   player = play(3)
   player.point_at(player.cell(0))

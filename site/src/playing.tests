@@ -3,6 +3,7 @@ import json
 import test_tabs { BrowserTab, TestColor, css, open_tab, wait }
 import ./board { Mark }
 import ./catalog { FoamNumber }
+import ./cursor { Heading }
 import ./grids { wall_between }
 import ./level { Level }
 import ./point { Point }
@@ -52,6 +53,28 @@ pub fn Player.hold(self, cells: [Int]) {
 pub fn Player.drag(self, cells: [Int]) {
   @hold(cells)
   @tab.pointer_up()
+}
+
+// Takes the cursor to the wall between two cells by the arrow keys. It mustn't be on a wall yet.
+pub fn Player.arrow_to(self, a: Int, b: Int) {
+  goal = wall_between(@level.puzzle, a, b)
+  var routes = Deque<(Int?, List<Heading>)>()
+  routes.push_back((none, []))
+  var seen = Set<Int?>()
+  while routes.pop_front() is some((wall, headings)) {
+    if wall == goal {
+      for heading in headings { @tab.press(heading.name) }
+      return
+    }
+
+    for heading in Heading.all {
+      next = cursor.next_wall(@level.foam, wall, heading)
+      if not seen.has(next) { routes.push_back((next, headings + [heading])) }
+      seen.add(next)
+    }
+  }
+
+  panic("the arrow keys reach every wall")
 }
 
 // Presses, moves by this many pixels with `place` halfway along, and lets go.
