@@ -44,6 +44,30 @@ test "the arrow keys pick out contacts too" {
   expect is_linked(player, 0, 6) and not is_linked(player, 4, 6)
 }
 
+fn lit_lines(player: Player) -> List<Bool> { [is_linked(player, 0, 6), is_linked(player, 4, 6)] }
+
+test "every bubble's contacts look the same from the keyboard as under the pointer" {
+  (bubble, blank) = each((0, 2), (4, 3), (6, 1), (8, 5))
+  player = play(3)
+  player.point_at(player.cell(bubble))
+  under_pointer = lit_lines(player)
+  player.tab.hover("Foams")
+  player.arrow_to(bubble, blank)
+  expect lit_lines(player) == under_pointer
+
+  // As the pointer can leave the foam, so can the cursor.
+  player.tab.press("escape")
+  expect lit_lines(player) == [true, true]
+}
+
+test "a solved foam's network is all lit, wherever the pointer or the cursor was left" {
+  player = play(1)
+  if each(false, true) { player.arrow_to(0, 5) } else { player.point_at(player.cell(0)) }
+  expect is_linked(player, 0, 4) and not is_linked(player, 3, 4)
+  for _ in 0..6 { player.tab.press("h") }
+  expect player.tab.is_visible("Next foam") and is_linked(player, 0, 4) and is_linked(player, 3, 4)
+}
+
 test "pointing at a bubble dims the contacts that aren't its own" {
   player = play(3)
   player.point_at(player.cell(0))
