@@ -28,15 +28,17 @@ pub var hint: Hint? = none
 pub var aimed_wall: Int? = none
 
 pub var committed = @progress.board_for(@number, @level.puzzle)
-var pointed_cell: Int? = none
+
+// The cell that the mouse is over, or those on either side of the arrow keys' wall.
+var pointed_cells: List<Int> = []
 var press: Gesture? = none
 var history = History<Board>.new()
 
 // The board as it would be if the player let go now.
 pub live shown = @press?.board else @committed
 
-// The numbered bubble that the pointer is on, whose contacts stand out in the network.
-pub live spotlit = numbered_bubble_at(@shown, @pointed_cell)
+// The numbered bubbles that are pointed at, whose contacts stand out in the network.
+pub live spotlit = if @is_solved { List<Int>() } else { numbered_bubbles_at(@shown, @pointed_cells) }
 pub live is_solved = neighbors.is_solved(@committed)
 pub live is_untouched = @committed.marks.all(mark => mark == :faint)
 pub live can_undo = @history.can_undo()
@@ -66,22 +68,26 @@ fn catch_up() {
 
 pub fn choose_tool(chosen: Tool) { @tool = chosen }
 
-fn numbered_bubble_at(board: Board, cell: Int?) -> Int? {
-  if board.is_claimed(try cell) { board.bubble_of[try cell] } else { none }
+fn numbered_bubbles_at(board: Board, cells: [Int]) -> List<Int> {
+  cells.filter(cell => board.is_claimed(cell)).map(cell => board.bubble_of[cell])
 }
 
 pub fn point_at(place: Point?) {
   @aimed_wall = none
-  @pointed_cell = none
+  @pointed_cells = []
 
   // A finished foam has moved, so its cells are no longer where they were.
   if place is some(spot) and not @is_solved {
     @aimed_wall = @level.foam.wall_near(spot)
-    @pointed_cell = @level.foam.cell_at(spot)
+    if @level.foam.cell_at(spot) is some(cell) { @pointed_cells = [cell] }
   }
 }
 
-pub fn aim_at(wall: Int?) { @aimed_wall = wall }
+pub fn aim_at(wall: Int?) {
+  @aimed_wall = wall
+  @pointed_cells = []
+  if wall is some(i) { @pointed_cells = [@level.puzzle.walls[i].a, @level.puzzle.walls[i].b] }
+}
 
 pub fn mark_aimed_wall(chosen: Tool) {
   wall = @aimed_wall else return

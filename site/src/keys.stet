@@ -14,7 +14,7 @@ pub const commands: List<Command<Action>> = [
   Command { id: :mark(:pop), label: "Pop that wall", keys: "p" },
   Command { id: :mark(:keep), label: "Keep that wall", keys: "k" },
   Command { id: :hint, label: "Hint", keys: "h" },
-  Command { id: :cancel, label: "Drop a drag", keys: "escape" },
+  Command { id: :cancel, label: "Drop a drag, or leave the walls", keys: "escape" },
   Command { id: :undo, label: "Undo", keys: "mod+z" },
   Command { id: :redo, label: "Redo", keys: "mod+shift+z" },
 ]
@@ -29,6 +29,9 @@ pub fn perform(action: Action, is_repeat: Bool) {
     :hint => game.ask_for_hint()
     :undo => game.undo()
     :redo => game.redo()
-    :cancel => game.cancel_press()
+    :cancel => {
+      game.cancel_press()
+      game.aim_at(none)
+    }
   }
 }

@@ -44,15 +44,15 @@ pub view NetworkView() {
   </section>
 }
 
-fn draw_network(pen: Pen, level: Level, board: Board, network: Network, spotlit: Int?) {
+fn draw_network(pen: Pen, level: Level, board: Board, network: Network, spotlit: [Int]) {
   for link in network.links {
-    is_lit = spotlit is none or spotlit == link.from or spotlit == link.to
+    is_lit = spotlit.is_empty() or spotlit.has(link.from) or spotlit.has(link.to)
     pen.global_alpha = if is_lit { 1.0 } else { 0.25 }
     draw_link(pen, level, board, network, link)
   }
 
   pen.global_alpha = 1
-  if spotlit is some(bubble) {
+  for bubble in Set.of(spotlit) {
     paint.circle(pen, network.place_of(bubble), network.node_radius * 1.55)
     paint.fill(pen, "rgb(255 255 255 / 0.22)")
   }
