@@ -179,7 +179,7 @@ test "a finished foam is drawn rounded out, so its top bubble bulges beyond the 
 }
 
 test "the foam and its buttons fit the window" {
-  (width, height) = each((320, 700), (390, 800), (900, 700), (1280, 800))
+  (width, height) = each((320, 700), (390, 800), (900, 700), (1280, 800), (1366, 625))
   player = play(1)
   player.tab.resize(width, height)
   expect not player.tab.overflows_horizontally(css("html"))
