@@ -187,6 +187,17 @@ test "the foam and its buttons fit the window" {
   expect toolbar.y + toolbar.height <= F64(height)
 }
 
+test "beside the side panels, the foam and its buttons are in view in a window of any height" {
+  set_time_limit(120s)
+  tab = play(1).tab
+  width = each(844, 1366)
+  for height in 390..1000 by 85 {
+    tab.resize(width, height)
+    (foam, toolbar) = (tab.bounding_box(css("#foam")), tab.bounding_box(css(".toolbar")))
+    expect foam.y >= 0.0 and foam.height >= 250.0 and toolbar.y + toolbar.height <= F64(height)
+  }
+}
+
 test "the sound stays off once it's turned off" {
   tab = play(1).tab
   expect tab.attribute("Sound", "aria-pressed") == "true"
