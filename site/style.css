@@ -55,7 +55,16 @@ h1 {
 .game > header [aria-pressed]:not(:hover) { background: none }
 .place { flex: 1; color: var(--quiet); font-size: 0.9rem }
 
-.stage { grid-area: stage; align-self: center; display: grid; justify-items: center; gap: 0.25rem }
+/* It's centered in the window, since the panels beside it may be taller than that. */
+.stage {
+  grid-area: stage;
+  align-self: start;
+  min-height: calc(100dvh - 0.5rem);
+  display: grid;
+  align-content: center;
+  justify-items: center;
+  gap: 0.25rem;
+}
 
 #foam {
   max-width: max(100dvh - 9.75rem, 16rem);
@@ -113,6 +122,7 @@ dialog h3 { margin: 0.5rem 0 0; color: var(--quiet); font-size: 0.85rem }
     padding: 0.75rem;
   }
 
+  .stage { min-height: 0 }
   .shelf { grid-template-columns: repeat(4, minmax(0, 1fr)) }
   #status { font-size: 0.875rem }
   .advice { min-height: 8.5rem; padding-block: 0.5rem }
