@@ -38,7 +38,12 @@ var history = History<Board>.new()
 pub live shown = @press?.board else @committed
 
 // The numbered bubbles that are pointed at, whose contacts stand out in the network.
-pub live spotlit = if @is_solved { List<Int>() } else { numbered_bubbles_at(@shown, @pointed_cells) }
+pub live spotlit = if @is_solved {
+  List<Int>()
+} else {
+  numbered_bubbles_at(@shown, @pointed_cells)
+}
+
 pub live is_solved = neighbors.is_solved(@committed)
 pub live is_untouched = @committed.marks.all(mark => mark == :faint)
 pub live can_undo = @history.can_undo()
@@ -86,7 +91,9 @@ pub fn point_at(place: Point?) {
 pub fn aim_at(wall: Int?) {
   @aimed_wall = wall
   @pointed_cells = []
-  if wall is some(i) { @pointed_cells = [@level.puzzle.walls[i].a, @level.puzzle.walls[i].b] }
+  if wall is some(i) {
+    @pointed_cells = [@level.puzzle.walls[i].a, @level.puzzle.walls[i].b]
+  }
 }
 
 pub fn mark_aimed_wall(chosen: Tool) {

@@ -131,6 +131,13 @@ test "playing another foam in another tab leaves this one's Undo alone" {
   expect first.status() == "2 cells still need a number." and first.tab.is_enabled("Undo")
 }
 
+test "a move stays on the board though this tab missed another's save" {
+  player = play(1)
+  player.tab.store(:local, "progress", `{"marks":[],"solved":[7]}`, is_heard: false)
+  player.drag([4, 5])
+  expect player.status() == "2 cells still need a number." and player.tab.is_enabled("Undo")
+}
+
 test "the game goes on when nothing can be saved" {
   player = play(1)
   player.tab.set_storage_full(true)
