@@ -52,6 +52,9 @@ pub live can_redo = @history.can_redo()
 // A solved foam ignores the player, so anything that was left over from play would stay for good.
 tested claim if @is_solved { @refusal is none and @hint is none and @press is none }
 
+// The board on the screen is the one that a reload would bring back.
+tested claim @committed == @progress.board_for(@number, @level.puzzle)
+
 fn number_in_address() -> FoamNumber? { FoamNumber.of(try router.query("foam")?.to_int()) }
 
 pub fn open(chosen: FoamNumber) {

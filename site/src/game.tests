@@ -138,6 +138,26 @@ test "a move stays on the board though this tab missed another's save" {
   expect player.status() == "2 cells still need a number." and player.tab.is_enabled("Undo")
 }
 
+test "nothing that's done in a tab which missed a save erases that save" {
+  set_time_limit(120s)
+  player = play(1)
+  tab = player.tab
+  player.drag([4, 2, 4, 5])
+  theirs = tab.stored(:local, "progress")
+  tab.click("Start over")
+  player.drag([4, 6])
+  player.click(player.wall(0, 5))
+  for step in ["Undo", "Hint"] { tab.click(step) }
+  tab.store(:local, "progress", theirs, is_heard: false)
+  match each("a tap", "Do it", "Undo", "Redo", "Start over") {
+    "a tap" => player.click(player.wall(4, 6))
+    button => tab.click(button)
+  }
+
+  expect tab.stored(:local, "progress") == theirs
+  expect player.status() == "1 cell still needs a number." and tab.is_disabled("Undo")
+}
+
 test "the game goes on when nothing can be saved" {
   player = play(1)
   player.tab.set_storage_full(true)
