@@ -74,6 +74,13 @@ fn catch_up() {
   leave_old_board()
 }
 
+// A tab can miss another's save. A change to the board that it last saw would then erase that work.
+fn was_behind() -> Bool {
+  seen = copy @committed
+  @saved.read_again()
+  @committed != seen
+}
+
 pub fn choose_tool(chosen: Tool) { @tool = chosen }
 
 fn numbered_bubbles_at(board: Board, cells: [Int]) -> List<Int> {
@@ -131,11 +138,13 @@ pub fn cancel_press() {
 }
 
 pub fn undo() {
+  if was_behind() { return }
   @history.undo(edit @committed)
   after_change()
 }
 
 pub fn redo() {
+  if was_behind() { return }
   @history.redo(edit @committed)
   after_change()
 }
@@ -157,6 +166,7 @@ fn sound_pops(next: Board) {
 }
 
 fn commit(next: Board) {
+  if was_behind() { return }
   sound_pops(next)
   cancel_press()
   if next == @committed { return }

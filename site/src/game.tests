@@ -165,3 +165,13 @@ test "the game goes on when nothing can be saved" {
   player.tab.click("Next foam")
   expect player.status() == "4 cells still need a number."
 }
+
+test "once the storage is full, moves aren't dropped in favor of the last that was saved" {
+  player = play(1)
+  player.drag([4, 2])
+  player.tab.set_storage_full(true)
+  for cell in [5, 6] { player.drag([4, cell]) }
+  expect player.tab.is_visible("That’s 1 of 36 solved.")
+  player.tab.click("Undo")
+  expect player.status() == "1 cell still needs a number."
+}
