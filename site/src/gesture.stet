@@ -34,6 +34,7 @@ pub fn Gesture.new(foam: Foam, board: Board, tool: Tool, place: Point) -> Gestur
 pub fn Gesture.move_to(edit self, foam: Foam, place: Point, pixel: F64) {
   // No drag pops a kept wall, wherever it goes.
   claim spares_kept_walls(old @board, @board)
+  claim @is_drag or (not old @is_drag and @board == old @board)
 
   distance = @place.distance_to(place) / foam.cell_width
   if not @is_drag and distance < min(tap_slack, tap_pixels * pixel / foam.cell_width) { return }
@@ -51,6 +52,9 @@ pub fn Gesture.move_to(edit self, foam: Foam, place: Point, pixel: F64) {
 }
 
 pub fn Gesture.lift(edit self, foam: Foam) {
+  // A drag that ends on a kept wall isn't also a tap on it.
+  claim if old @is_drag { @board == old @board }
+
   if not @is_drag {
     @tap(foam) catch refusal { @refusal = refusal }
   }

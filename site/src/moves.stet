@@ -12,9 +12,22 @@ pub fn Tool.other(self) -> Tool {
 
 // Gives a wall the tool's mark, or makes it faint again if it has that already.
 pub fn toggle(board: Board, wall: Int, tool: Tool) -> Board {
+  require 0 <= wall < board.marks.size
   claim if succeeds {
     result.puzzle == board.puzzle
       and every i, mark in board.marks { i == wall or result.marks[i] == mark }
+  }
+
+  claim if board.marks[wall] == tool.mark { succeeds and result.marks[wall] == :faint }
+  claim if succeeds and board.marks[wall] != tool.mark {
+    if tool == :pop { result.is_inside_a_bubble(wall) } else { result.marks[wall] == :kept }
+  }
+
+  // A mark is only refused if it could be part of no solution.
+  claim if fails {
+    every owner: List<Int> {
+      not fits(board.puzzle, board.marks.with_item_at(wall, tool.mark), owner)
+    }
   }
 
   mark = board.marks[wall]

@@ -232,6 +232,12 @@ pub fn is_crowded(board: Board, bubble: Int) -> Bool {
     }
   }
 
+  // The brief asks for more than that: the neighbors that are too many are provably distinct.
+  claim if result {
+    board.puzzle.numbers[bubble] is some(limit)
+      and any others: List<Int> { are_settled(board, bubble, others) and others.size > limit }
+  }
+
   // Nor is one missed, whichever of its neighbors are the ones that are too many.
   claim every others: List<Int> {
     if board.puzzle.numbers[bubble] is some(limit)
