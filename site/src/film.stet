@@ -12,6 +12,8 @@ pub data Skin { bubble: Int, loops: List<List<Int>>, label: Point }
 pub data Film { beads: List<Point>, skins: List<Skin>, cell_width: F64 }
 
 pub fn Film.new(foam: Foam, bubble_of: [Int]) -> Film {
+  claim every skin in result.skins { identical(skin.label, foam.center(skin.bubble)) }
+
   var film = Film { beads: foam.corners, skins: [], cell_width: foam.cell_width }
   beads_along = film.thread_edges(foam)
   for bubble in Set.of(bubble_of) {

@@ -8,6 +8,15 @@ import ./soap { Soap }
 pub const settling_seconds = 4.0
 
 pub fn draw(pen: Pen, level: Level, film: Film, seconds: F64) {
+  // All that's written on a finished foam is a bubble's own number, where its label has drifted to.
+  claim before paint.write(_, text, center, _, _) {
+    any skin in film.skins {
+      level.puzzle.numbers.get(skin.bubble) is some(some(number))
+        and text == "{number}"
+        and identical(center, skin.label)
+    }
+  }
+
   draw_bubbles(pen, level, film, seconds)
   for skin in film.skins {
     number = level.puzzle.numbers[skin.bubble] else continue

@@ -8,6 +8,13 @@ import ./paint { Pen }
 import ./soap { Soap }
 
 pub fn draw_board(pen: Pen, level: Level, board: Board) {
+  // All that's written on the foam is a cell's own number, in the middle of that cell.
+  claim before paint.write(_, text, center, _, _) {
+    any cell, number in board.puzzle.numbers {
+      number is some(it) and text == "{it}" and identical(center, level.foam.center(cell))
+    }
+  }
+
   foam = level.foam
   film = Film(foam, board.bubble_of)
   for skin in film.skins { draw_skin(pen, level, film, skin, board) }

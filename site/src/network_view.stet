@@ -78,6 +78,16 @@ fn draw_link(pen: Pen, level: Level, board: Board, network: Network, link: Link)
 
 // A node's rim fills as its neighbors are settled, and it turns solid when it has them all.
 fn draw_node(pen: Pen, level: Level, board: Board, node: Node, radius: F64) {
+  // A node shows its bubble's own number, and never its count.
+  claim before paint.write(_, text, center, _, _) {
+    identical(center, node.place)
+      and if board.puzzle.numbers.get(node.bubble) is some(some(wanted)) {
+        text == "{wanted}"
+      } else {
+        text == "?"
+      }
+  }
+
   soap = soap_of(level, board, node.bubble)
   bright = tint(0.8, soap.chroma, soap.hue)
   number = board.puzzle.numbers[node.bubble]
