@@ -1,4 +1,5 @@
 import ./board { Mark }
+import ./catalog { foam_count, load }
 import ./foam { Edge }
 import ./grids { played }
 
@@ -46,4 +47,20 @@ test "a drag that only grazes a cell leaves it alone" {
 test "a drag keeps the faint walls that it crosses" {
   board = swept(played("1..1", popped: [(1, 2)]), :keep, [0.5, 3.5, 0.5]).board
   expect board.marks == [Mark.kept, Mark.popped, Mark.kept]
+}
+
+test "on every foam, a drag through the middle of a wall marks that wall and no other" {
+  level = load(each(1..=foam_count))
+  (foam, puzzle) = (level.foam, level.puzzle)
+  tool = each(Tool.all)
+  for i, wall in puzzle.walls {
+    var gesture = Gesture(foam, Board(puzzle), tool, foam.center(wall.a))
+    for place in [foam.middle(i), foam.center(wall.b)] { gesture.move_to(foam, place, 0.003) }
+    gesture.lift(foam)
+    if tool == :pop and puzzle.is_numbered(wall.a) and puzzle.is_numbered(wall.b) {
+      expect gesture.board == Board(puzzle) and gesture.refusal == Refusal.two_numbers
+    } else {
+      expect gesture.board == Board(puzzle).with_mark(i, tool.mark)
+    }
+  }
 }
