@@ -68,6 +68,16 @@ test "a kept wall is drawn solid, and stops a drag" {
   expect player.color(player.wall(4, 5)).a == 255 and player.color(player.wall(4, 6)).a == 255
 }
 
+test "Keep can be dragged along a wall or across its middle, as the rules say" {
+  player = play(1)
+  player.tab.click("How to play")
+  expect player.tab.has_text(css("dialog"), "drag Keep along walls, or across their middles.")
+  for step in ["Close", "Keep"] { player.tab.click(step) }
+  across = player.pixel(player.cell(5)).minus(player.pixel(player.cell(4)))
+  player.swipe(player.wall(4, 5), each(across, across.turned().times(0.5)))
+  expect player.saved_marks(:kept) == 1 and player.color(player.wall(4, 5)).a == 255
+}
+
 test "a short drag across a kept wall doesn't pop it" {
   player = play(1)
   player.tab.click("Keep")

@@ -37,7 +37,8 @@ pub view Help(on.close) {
       </li>
       <li>
         <b>"Keep"</b>
-        " marks a wall as real. The right button, or Shift, gives whichever tool isn’t chosen."
+        " marks a wall as real. You can drag Keep along walls, or across their middles."
+        " The right button, or Shift, gives whichever tool isn’t chosen."
       </li>
     </ul>
     <h3>"Keyboard"</h3>
