@@ -1,5 +1,6 @@
 // Where things are in the window. The simulated browser has no layout, so these run in Chromium.
 import test_tabs { BoundingBox, BrowserTab, css }
+import ./grids { solved }
 import ./playing { play }
 
 with test_tabs
@@ -47,4 +48,54 @@ test "a phone shows a lesson's words with its foam and buttons, and then Next fo
   expect_in_view(stage_boxes(tab) + tab.bounding_boxes(css(".advice > *")), 390, 664)
   player.solve()
   expect_in_view(stage_boxes(tab) + [tab.bounding_box("Next foam")], 390, 664)
+}
+
+// Windows of at least 360x550 or 640x360, including those on both sides of each change of layout.
+fn windows() -> List<(Int, Int)> {
+  widths = [360, 390, 417, 639, 640, 740, 832, 833, 1366]
+  heights = [360, 383, 384, 550, 639, 640, 664, 1000]
+  widths
+    .flat_map(width => heights.map(height => (width, height)))
+    .filter(((width, height)) => width >= 640 or height >= 550)
+}
+
+// Checks the stage in each of those windows, and returns where its parts were.
+fn measure_windows(tab: BrowserTab) -> List<List<BoundingBox>> {
+  is_solved = tab.is_visible("Next foam")
+  windows().map(((width, height)) => {
+    tab.resize(width, height)
+    boxes = stage_boxes(tab)
+    others = tab.bounding_boxes(css(if is_solved { "main > header, .advice button" } else { "h1" }))
+    expect_in_view(boxes + others, width, height)
+    expect boxes[0].width >= 250.0 and not tab.overflows_horizontally(css("html"))
+    expect tab.bounding_box(css("#status span")).height <= boxes[1].height
+    expect not tab.bounding_boxes(css(".panel")).any(panel => boxes.any(box => box.overlaps(panel)))
+    boxes
+  })
+}
+
+// Foam 4 has the longest lesson, and foam 36's first hint is as wordy as any.
+test "in every window, the stage is in view and stays put, from the first hint to Next foam" {
+  set_time_limit(180s)
+  foam = each(4, 36)
+  player = play(foam)
+  player.tab.set_reduced_motion(true)
+  at_start = measure_windows(player.tab)
+  player.tab.click("Hint")
+  expect measure_windows(player.tab) == at_start
+  player.save(foam, solved(player.level.puzzle))
+  expect player.tab.is_visible("Next foam") and measure_windows(player.tab) == at_start
+}
+
+test "solving a foam moves no button, even with the page scrolled down to the network" {
+  set_time_limit(120s)
+  foam = each(1, 4, 5)
+  player = play(foam)
+  tab = player.tab
+  tab.resize(360, 800)
+  tab.scroll_by(css("html"), 0.0, 1000.0)
+  boxes = stage_boxes(tab)
+  expect tab.bounding_box(css("h1")).y < 0.0
+  player.save(foam, solved(player.level.puzzle))
+  expect tab.is_visible("Next foam") and stage_boxes(tab) == boxes
 }

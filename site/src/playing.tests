@@ -1,7 +1,7 @@
 // Steps for page tests, which speak of cells and walls where a tab needs pixels.
 import json
 import test_tabs { BrowserTab, TestColor, css, open_tab, wait }
-import ./board { Mark }
+import ./board { Board, Mark }
 import ./catalog { FoamNumber }
 import ./cursor { Heading }
 import ./grids { wall_between }
@@ -92,6 +92,13 @@ pub fn Player.status(self) -> Text { @tab.texts(css("#status"))[0] }
 pub fn Player.saved_marks(self, mark: Mark) -> Int {
   progress = json.decode<Progress>(@tab.stored(:local, "progress") else return 0)
   progress.marks.values().sum(marks => marks.count(it => it == mark))
+}
+
+// Saves this board for the foam, as another tab would.
+pub fn Player.save(self, number: FoamNumber, board: Board) {
+  var progress = Progress {}
+  progress.note(number, board)
+  @tab.store(:local, "progress", json.encode(progress))
 }
 
 // The color at a place, once any animation has died down.
