@@ -75,7 +75,7 @@ h1 {
 }
 
 /* It has room for its longest message, so that the buttons below never move under a finger. */
-#status { height: 3.5rem; align-content: center; line-height: 1.25; text-align: center; text-wrap: balance }
+#status { width: 100%; height: 3.75rem; align-content: center; line-height: 1.25; text-align: center; text-wrap: balance }
 #status .trouble { color: #ffa3a3 }
 #status .golden, .hint svg { color: #ffe08a }
 
@@ -95,7 +95,7 @@ h1 {
 .advice.won h2 { font-size: 1.25rem }
 
 .network { grid-area: network; display: grid; grid-template-rows: auto 1fr; align-items: center }
-.network header { display: flex; justify-content: space-between; align-items: baseline }
+.network header { display: flex; flex-wrap: wrap; column-gap: 1rem; justify-content: space-between; align-items: baseline }
 .network p { color: var(--quiet); font-size: 0.85rem; font-variant-numeric: tabular-nums }
 #network { max-width: max(100dvh - 27rem, 15rem); margin: 0.5rem auto 0 }
 
@@ -115,22 +115,35 @@ dialog h3 { margin: 0.5rem 0 0; color: var(--quiet); font-size: 0.85rem }
 .shelf span { display: flex; justify-content: center; align-items: center; gap: 0.2rem }
 .shelf button:hover, .shelf [aria-current="true"] { background: rgb(170 200 255 / 0.12) }
 
-@media (max-width: 52rem) {
-  .game {
-    grid-template: "header" "advice" "stage" "network" 1fr / minmax(0, 36rem);
-    gap: 0.75rem;
-    padding: 0.75rem;
-  }
-
-  .stage { min-height: 0 }
-  .shelf { grid-template-columns: repeat(4, minmax(0, 1fr)) }
-  #status { font-size: 0.875rem }
+/* A narrow or a short window has smaller words, and less room between things. */
+@media (width <= 52rem), (height < 24rem) {
+  .game { grid-template-columns: minmax(0, 5fr) minmax(0, 4fr); gap: 0.75rem; padding-inline: 0.75rem }
+  .stage { gap: 0 }
+  #foam { max-width: max(100dvh - 7rem, 250px) }
+  #status { height: 3.375rem; font-size: 0.875rem }
   .advice { min-height: 8.5rem; padding-block: 0.5rem }
   .advice p { font-size: 0.875rem }
   .toolbar { gap: 0.1rem }
 }
 
-@media (max-width: 26rem) {
+@media (width <= 52rem) {
+  .shelf { grid-template-columns: repeat(4, minmax(0, 1fr)) }
+}
+
+/* One column. The advice goes under the buttons, so that its words can't push them about. */
+@media (width < 40rem), (width <= 52rem) and (height >= 40rem) {
+  .game { grid-template: "header" "stage" "advice" "network" 1fr / minmax(0, 36rem); padding: 0.75rem }
+  .stage { min-height: 0 }
+
+  /* The foam leaves room on the first screen for Next foam, or for the whole of a lesson. */
+  #foam { max-width: max(100dvh - 17rem, 250px) }
+  .lesson #foam { max-width: max(100dvh - 23rem, 250px) }
+  .advice.won { align-content: start }
+  .advice button { order: -1 }
+}
+
+/* The buttons lose their icons wherever their column is narrow. */
+@media (width <= 26rem), (40rem <= width < 48rem) and (height < 40rem) {
   .toolbar button { min-width: 2.25rem }
   .toolbar .hint { width: 3.5rem }
   .segmented svg, .hint svg { display: none }

@@ -19,6 +19,7 @@ view Page() {
 
   <main
     class="game"
+    class.lesson={catalog.chapter_of(game.number) == :lessons}
     on.keydown={
       if @listener.press(event, keys.commands) is some(action) {
         keys.perform(action, event.repeat)

@@ -20,6 +20,10 @@ fn expect_in_view(boxes: [BoundingBox], width: Int, height: Int) {
   }
 }
 
+fn next_foam(tab: BrowserTab) -> List<BoundingBox> {
+  if tab.is_visible("Next foam") { [tab.bounding_box("Next foam")] } else { [] }
+}
+
 fn foam_width(tab: BrowserTab) -> F64 { tab.bounding_box(css("#foam")).width }
 
 test "a phone shows the largest foam at its full width, with its status and buttons" {
@@ -61,12 +65,10 @@ fn windows() -> List<(Int, Int)> {
 
 // Checks the stage in each of those windows, and returns where its parts were.
 fn measure_windows(tab: BrowserTab) -> List<List<BoundingBox>> {
-  is_solved = tab.is_visible("Next foam")
   windows().map(((width, height)) => {
     tab.resize(width, height)
-    boxes = stage_boxes(tab)
-    others = tab.bounding_boxes(css(if is_solved { "main > header, .advice button" } else { "h1" }))
-    expect_in_view(boxes + others, width, height)
+    boxes = stage_boxes(tab) + tab.bounding_boxes(css("main > header button"))
+    expect_in_view(boxes + next_foam(tab), width, height)
     expect boxes[0].width >= 250.0 and not tab.overflows_horizontally(css("html"))
     expect tab.bounding_box(css("#status span")).height <= boxes[1].height
     expect not tab.bounding_boxes(css(".panel")).any(panel => boxes.any(box => box.overlaps(panel)))
