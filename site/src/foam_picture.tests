@@ -46,3 +46,20 @@ test "on a phone, the largest foam's faint walls are a pixel wide" with test_tab
   wait(1s)
   expect width_of(player, walls_between_blanks(player.level)[..5]) >= 1.0
 }
+
+test "with cells of any size, a faint wall is a pixel wide or more, and a kept one is far bolder"
+    with test_tabs {
+  set_time_limit(120s)
+  foam = each(2, 13, 21, 31)
+  player = play(foam)
+  walls = walls_between_blanks(player.level)
+  (kept, faint) = (walls[0], walls[1..])
+  player.save(foam, Board(player.level.puzzle).with_mark(kept, :kept))
+  for (width, height) in [(640, 360), (390, 664), (1366, 625)] {
+    player.tab.resize(width, height, pixel_ratio: 5.0)
+    wait(1s)
+    expect width_of(player, faint[..min(faint.size, 5)]) >= 1.0
+    expect section(player, faint[0]).all(alpha => alpha < 128)
+    expect section(player, kept).all(alpha => alpha == 255)
+  }
+}
