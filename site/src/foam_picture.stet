@@ -18,7 +18,8 @@ pub fn draw_board(pen: Pen, level: Level, board: Board) {
   foam = level.foam
   film = Film(foam, board.bubble_of)
   for skin in film.skins { draw_skin(pen, level, film, skin, board) }
-  for wall in 0..foam.walls.size { draw_wall(pen, level, board, wall) }
+  pixel = paint.pixel(pen)
+  for wall in 0..foam.walls.size { draw_wall(pen, level, board, wall, pixel) }
   for skin in film.skins {
     number = board.puzzle.numbers[skin.bubble] else continue
     lit = neighbors.sure_count(board, skin.bubble)
@@ -43,12 +44,13 @@ fn draw_skin(pen: Pen, level: Level, film: Film, skin: Skin, board: Board) {
   }
 }
 
-fn draw_wall(pen: Pen, level: Level, board: Board, wall: Int) {
+// However small the cells are, a faint wall has to show, and a kept one has to be bolder.
+fn draw_wall(pen: Pen, level: Level, board: Board, wall: Int, pixel: F64) {
   (from, to) = level.foam.ends(wall)
   match board.marks[wall] {
     :kept => {
       paint.line(pen, from, to)
-      paint.stroke(pen, "white", level.grain() * 0.06)
+      paint.stroke(pen, "white", max(level.grain() * 0.06, 2.0 * pixel))
     }
     // A popped wall leaves a few droplets, which show where to tap to put it back.
     :popped => for share in [0.3, 0.5, 0.7] {
@@ -57,7 +59,7 @@ fn draw_wall(pen: Pen, level: Level, board: Board, wall: Int) {
     }
     :faint => if not board.is_inside_a_bubble(wall) {
       paint.line(pen, from, to)
-      paint.stroke(pen, "rgb(170 200 255 / 0.42)", level.grain() * 0.014)
+      paint.stroke(pen, "rgb(170 200 255 / 0.42)", max(level.grain() * 0.014, pixel))
     }
   }
 }
