@@ -38,6 +38,29 @@ test "Escape or Undo in the middle of a drag drops it" {
   expect player.status() == "3 cells still need a number."
 }
 
+test "Undo in the middle of a drag spares the move before" {
+  player = play(1)
+  player.drag([4, 2])
+  player.hold([4, 5])
+  player.tab.press("ctrl+z")
+  player.tab.pointer_up()
+  expect player.status() == "2 cells still need a number." and player.tab.is_disabled("Redo")
+  player.tab.press("ctrl+z")
+  expect player.status() == "3 cells still need a number."
+}
+
+test "Redo in the middle of a drag redoes nothing" {
+  player = play(1)
+  for cell in [2, 5] { player.drag([4, cell]) }
+  player.tab.click("Undo")
+  player.hold([4, 6])
+  player.tab.press("ctrl+shift+z")
+  player.tab.pointer_up()
+  expect player.status() == "2 cells still need a number."
+  player.tab.click("Redo")
+  expect player.status() == "1 cell still needs a number."
+}
+
 test "keys do nothing to the foam while the rules are open" {
   player = play(1)
   player.tab.click("How to play")
