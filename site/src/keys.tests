@@ -1,5 +1,5 @@
 import test_tabs { css }
-import ./playing { play }
+import ./playing { Player, play }
 import ./point { Point }
 
 with test_tabs
@@ -59,6 +59,55 @@ test "Redo in the middle of a drag redoes nothing" {
   expect player.status() == "2 cells still need a number."
   player.tab.click("Redo")
   expect player.status() == "1 cell still needs a number."
+}
+
+type Press = on_a_wall | pop_drag | keep_drag | refused_drag | escaped_drag | finger
+
+fn begin_press(player: Player, press: Press) {
+  player.tab.click(if press == :keep_drag { "Keep" } else { "Pop" })
+  match press {
+    :on_a_wall => {
+      player.point_at(player.wall(4, 6))
+      player.tab.pointer_down()
+    }
+    :pop_drag | :keep_drag | :escaped_drag => player.hold([4, 6])
+    :refused_drag => player.hold([4, 6, 0])
+    :finger => {
+      place = player.pixel(player.wall(4, 6))
+      player.tab.finger_down(css("#foam"), place.x, place.y)
+    }
+  }
+
+  if press == :escaped_drag { player.tab.press("escape") }
+}
+
+test "however often Undo and Redo come during a press, they drop it and change no finished move" {
+  set_time_limit(120s)
+  press = each(Press.all)
+  player = play(1)
+  tab = player.tab
+  for cell in [2, 5] { player.drag([4, cell]) }
+  tab.click("Undo")
+  finished = tab.stored(:local, "progress")
+  undo = ("Undo", "ctrl+z")
+  redo = ("Redo", "ctrl+shift+z")
+  for pair in [[undo, undo], [undo, redo], [redo, undo], [redo, redo]] {
+    begin_press(player, press)
+    for (button, key) in pair {
+      // A finger leaves the mouse free for the buttons.
+      if press == :finger { tab.click(button) } else { tab.press(key) }
+      expect player.status() == "2 cells still need a number."
+    }
+
+    if press == :finger { tab.finger_up() } else { tab.pointer_up() }
+    expect tab.stored(:local, "progress") == finished
+  }
+
+  // Both work again once the press is over, and have lost nothing.
+  tab.click("Redo")
+  expect player.status() == "1 cell still needs a number." and tab.is_disabled("Redo")
+  for _ in 0..2 { tab.click("Undo") }
+  expect player.status() == "3 cells still need a number." and tab.is_disabled("Undo")
 }
 
 test "keys do nothing to the foam while the rules are open" {
