@@ -35,9 +35,6 @@ pub view FoamView() {
   var width = 0
   var spray = Spray()
 
-  // Only the pointer that began a press can go on with it, so a stray finger does nothing.
-  var pointer: Int? = none
-
   task draw_play {
     run while not game.is_solved
     restart on game.shown, game.hint, game.aimed_wall, @width
@@ -68,23 +65,24 @@ pub view FoamView() {
     }
   }
 
+  // Only the pointer that began a press can go on with it, so a stray finger does nothing.
   fn begin(event: PointerEvent) {
-    if @pointer is some(id) and id != event.id { return }
+    if game.pointer is some(id) and id != event.id { return }
     if event.button != main_button and event.button != other_button { return }
-    @pointer = event.id
+    game.set_pointer(event.id)
     wants_other_tool = event.button == other_button or event.shift
     game.point_at(none)
     game.press_at(place_of(event), if wants_other_tool { game.tool.other() } else { game.tool })
   }
 
   fn follow(event: PointerEvent) {
-    if @pointer is none { game.point_at(place_of(event)) }
-    if @pointer == event.id { game.drag_to(place_of(event), pixel_of(event)) }
+    if game.pointer is none { game.point_at(place_of(event)) }
+    if game.pointer == event.id { game.drag_to(place_of(event), pixel_of(event)) }
   }
 
   fn end(event: PointerEvent, is_canceled: Bool = false) {
-    if @pointer != event.id { return }
-    @pointer = none
+    if game.pointer != event.id { return }
+    game.set_pointer(none)
     if is_canceled { game.cancel_press() } else { game.lift() }
   }
 

@@ -27,6 +27,9 @@ pub var hint: Hint? = none
 // The wall that the mouse is over, or that the arrow keys have come to.
 pub var aimed_wall: Int? = none
 
+// The finger or the mouse that's down on the foam. It stays down even if its press is dropped.
+pub var pointer: Int? = none
+
 pub var committed = @progress.board_for(@number, @level.puzzle)
 
 // The cell that the mouse is over, or those on either side of the arrow keys' wall.
@@ -112,6 +115,8 @@ pub fn mark_aimed_wall(chosen: Tool) {
   lift()
 }
 
+pub fn set_pointer(id: Int?) { @pointer = id }
+
 pub fn press_at(place: Point, chosen: Tool) {
   if @is_solved { return }
   @press = Gesture(@level.foam, @committed, chosen, place)
@@ -137,14 +142,21 @@ pub fn cancel_press() {
   @refusal = none
 }
 
+// Until the player lets go of the foam, Undo and Redo only drop the press, however often they come.
+fn dropped_press() -> Bool {
+  if @pointer is none { return false }
+  cancel_press()
+  true
+}
+
 pub fn undo() {
-  if was_behind() { return }
+  if dropped_press() or was_behind() { return }
   @history.undo(edit @committed)
   after_change()
 }
 
 pub fn redo() {
-  if was_behind() { return }
+  if dropped_press() or was_behind() { return }
   @history.redo(edit @committed)
   after_change()
 }

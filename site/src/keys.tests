@@ -110,6 +110,17 @@ test "however often Undo and Redo come during a press, they drop it and change n
   expect player.status() == "3 cells still need a number." and tab.is_disabled("Undo")
 }
 
+test "Undo works again after a touch that ended while a dialog was open, or was interrupted" {
+  player = play(1)
+  player.drag([4, 2])
+  begin_press(player, :finger)
+  player.tab.click("How to play")
+  is_interrupted = each(false, true)
+  if is_interrupted { player.tab.cancel_touch() } else { player.tab.finger_up() }
+  for step in ["Close", "Undo"] { player.tab.click(step) }
+  expect player.saved_marks(:popped) == (if is_interrupted { 0 } else { 1 })
+}
+
 test "keys do nothing to the foam while the rules are open" {
   player = play(1)
   player.tab.click("How to play")
