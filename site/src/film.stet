@@ -13,6 +13,7 @@ pub data Film { beads: List<Point>, skins: List<Skin>, cell_width: F64 }
 
 pub fn Film.new(foam: Foam, bubble_of: [Int]) -> Film {
   claim every skin in result.skins { identical(skin.label, foam.center(skin.bubble)) }
+  claim every bubble in bubble_of { result.skins.any(skin => skin.bubble == bubble) }
 
   var film = Film { beads: foam.corners, skins: [], cell_width: foam.cell_width }
   beads_along = film.thread_edges(foam)

@@ -17,6 +17,13 @@ pub fn draw(pen: Pen, level: Level, film: Film, seconds: F64) {
     }
   }
 
+  // And no numbered bubble is left out.
+  claim every skin in film.skins {
+    if level.puzzle.numbers.get(skin.bubble) is some(some(number)) {
+      paint.write(_, "{number}", skin.label) called
+    }
+  }
+
   draw_bubbles(pen, level, film, seconds)
   for skin in film.skins {
     number = level.puzzle.numbers[skin.bubble] else continue

@@ -15,8 +15,21 @@ pub fn draw_board(pen: Pen, level: Level, board: Board) {
     }
   }
 
+  // And no number is left out.
+  claim every cell, number in board.puzzle.numbers {
+    if number is some(it) { paint.write(_, "{it}", level.foam.center(cell)) called }
+  }
+
   foam = level.foam
   film = Film(foam, board.bubble_of)
+
+  // A numbered cell names its own bubble, so it has a skin.
+  prove every cell, number in board.puzzle.numbers {
+    if number is not none {
+      board.bubble_of[cell] == cell and film.skins.any(skin => skin.bubble == cell)
+    }
+  }
+
   for skin in film.skins { draw_skin(pen, level, film, skin, board) }
   pixel = paint.pixel(pen)
   for wall in 0..foam.walls.size { draw_wall(pen, level, board, wall, pixel) }

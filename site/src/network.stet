@@ -12,6 +12,10 @@ pub data Link { from: Int, to: Int, via: Point }
 pub data Network { nodes: List<Node>, links: List<Link>, node_radius: F64 }
 
 pub fn Network.new(foam: Foam, board: Board) -> Network {
+  claim every cell in 0..board.puzzle.cell_count() {
+    if board.puzzle.is_numbered(cell) { result.nodes.any(node => node.bubble == cell) }
+  }
+
   var network = Network { nodes: [], links: [], node_radius: min(foam.cell_width * 0.28, 0.13) }
   var blanks = Set<Int>()
   for bubble in board.puzzle.numbered_cells() {

@@ -45,6 +45,13 @@ pub view NetworkView() {
 }
 
 fn draw_network(pen: Pen, level: Level, board: Board, network: Network, spotlit: [Int]) {
+  // Every numbered node shows its number, whichever are picked out.
+  claim every node in network.nodes {
+    if board.puzzle.numbers.get(node.bubble) is some(some(number)) {
+      paint.write(_, "{number}", node.place) called
+    }
+  }
+
   for link in network.links {
     is_lit = spotlit.is_empty() or spotlit.has(link.from) or spotlit.has(link.to)
     pen.global_alpha = if is_lit { 1.0 } else { 0.25 }

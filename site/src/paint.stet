@@ -28,7 +28,9 @@ pub fn fresh_pen(canvas: HTMLCanvasElement) -> Pen? {
 }
 
 // The width of one CSS pixel, in the foam's units.
-pub fn pixel(pen: Pen) -> F64 { 2.0 * half_view / pen.canvas.get_bounding_client_rect().width }
+pub fn pixel(pen: Pen) -> F64 {
+  2.0 * half_view / pen.canvas.get_bounding_client_rect().width
+}
 
 pub fn tint(lightness: F64, chroma: F64, hue: F64, alpha: F64 = 1.0) -> Text {
   "oklch({lightness} {chroma.to_fixed(3)} {hue.to_fixed(1)} / {alpha.to_fixed(3)})"

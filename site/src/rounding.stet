@@ -21,6 +21,8 @@ pub type Rounding {
 }
 
 pub fn Rounding.new(take film: Film) -> Rounding {
+  claim identical(result.film, film)
+
   var pieces = Set<(Int, Int)>()
   for beads in film.skins.flat_map(skin => skin.loops) {
     for i, bead in beads { pieces.add((bead, beads[(i + 1) % beads.size])) }
@@ -31,6 +33,9 @@ pub fn Rounding.new(take film: Film) -> Rounding {
 }
 
 pub fn Rounding.advance_to(edit self, steps: Int) {
+  // No bubble is lost, so neither is its number.
+  claim @film.skins.map(skin => skin.bubble) == (old @film).skins.map(skin => skin.bubble)
+
   while @steps_taken < min(steps, steps_to_settle) {
     @move_beads()
     @move_labels()
