@@ -55,6 +55,9 @@ view Thumbnail(number: FoamNumber, on.choose) {
 }
 
 fn draw(canvas: HTMLCanvasElement, number: FoamNumber, is_solved: Bool) {
+  // The picture of an unsolved foam can't give its answer away, since that's never worked out.
+  claim before solver.solve(_) { is_solved }
+
   // The pictures come one by one, since making them all at once would hold up the page.
   await sleep(20ms * number)
   pen = paint.fresh_pen(canvas) else return
