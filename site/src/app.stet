@@ -11,8 +11,15 @@ import ./hints
 import ./keys
 import ./network_view { NetworkView }
 import ./sound
+import ./speaker { Speaker, WebAudio }
 import ./status
 import ./toolbar { Toolbar }
+
+with Speaker = WebAudio {}
+
+// Nothing sounds except by way of `sound.play`, which heeds the switch.
+claim never uses speaker.start_tone except [Speaker.play]
+claim never uses Speaker except [sound.play]
 
 view Page() {
   var listener = shortcuts.Listener()
