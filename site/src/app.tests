@@ -28,7 +28,7 @@ test "a winning drag that runs on into another number is still a win" {
 test "a crowded bubble is red until the cell is let go" {
   player = play(1)
   player.drag([0, 5])
-  expect player.status() == "The red 1 and 1 are crowded: they touch too many bubbles."
+  expect player.status() == "2 red bubbles are crowded: they touch too many others."
   expect [0, 1, 3, 4].filter(cell => player.soap(cell).r > 2 * player.soap(cell).g) == [0, 3]
   player.click(player.cell(5))
   expect player.status() == "3 cells still need a number."

@@ -19,7 +19,7 @@ test "a foam whose cells are all taken isn't recorded while its counts are wrong
   player = play(1)
   player.drag([4, 2, 4, 6])
   player.drag([0, 5])
-  expect player.status() == "The red 1 and 1 are crowded: they touch too many bubbles."
+  expect player.status() == "2 red bubbles are crowded: they touch too many others."
   player.tab.click("Foams")
   expect player.tab.is_visible("0 of 36 solved")
 }

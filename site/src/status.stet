@@ -28,7 +28,7 @@ pub fn describe(board: Board) -> Text {
   }
 
   if not crowded.is_empty() {
-    return "The red {list_numbers(board, crowded)} are crowded: they touch too many bubbles."
+    return "{crowded.size} red bubbles are crowded: they touch too many others."
   }
 
   loose = board.puzzle.cells().count(cell => not board.is_claimed(cell))

@@ -3,7 +3,7 @@ import ./grids { played }
 expect describe(played("1..1", popped: [(1, 2)])) == "2 cells still need a number."
 expect describe(played("1.1")) == "1 cell still needs a number."
 expect describe(played("111.")) == "The red 1 is crowded: it touches 2 different bubbles."
-expect describe(played("121/232")) == "The red 1, 1 and 2 are crowded: they touch too many bubbles."
+expect describe(played("121/232")) == "3 red bubbles are crowded: they touch too many others."
 
 expect describe(played("21./...", popped: [(4, 5)], kept: [(1, 2), (1, 4), (2, 5)]))
   == "The red 1 is crowded: it touches 2 different bubbles."
