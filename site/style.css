@@ -95,9 +95,11 @@ h1 {
 .advice.won h2 { font-size: 1.25rem }
 
 .network { grid-area: network; display: grid; grid-template-rows: auto 1fr; align-items: center }
-.network header { display: flex; flex-wrap: wrap; column-gap: 1rem; justify-content: space-between; align-items: baseline }
+
+/* It has room for its longest count, since a taller panel would move the buttons above it. */
+.network header { height: 2.5rem; line-height: 1.25 }
 .network p { color: var(--quiet); font-size: 0.85rem; font-variant-numeric: tabular-nums }
-#network { max-width: max(100dvh - 27rem, 15rem); margin: 0.5rem auto 0 }
+#network { max-width: max(100dvh - 28rem, 15rem); margin: 0.5rem auto 0 }
 
 dialog { background: #0f1730; border: var(--glass-edge); border-radius: 1.25rem }
 dialog header { display: flex; align-items: center; gap: 1rem }
@@ -123,6 +125,7 @@ dialog h3 { margin: 0.5rem 0 0; color: var(--quiet); font-size: 0.85rem }
   #status { height: 3.375rem; font-size: 0.875rem }
   .advice { min-height: 8.5rem; padding-block: 0.5rem }
   .advice p { font-size: 0.875rem }
+  .network header { height: 3.375rem }
   .toolbar { gap: 0.1rem }
 }
 

@@ -1,5 +1,6 @@
 // Where things are in the window. The simulated browser has no layout, so these run in Chromium.
 import test_tabs { BoundingBox, BrowserTab, css }
+import ./board { Board, Mark }
 import ./grids { solved }
 import ./playing { play }
 
@@ -100,4 +101,14 @@ test "solving a foam moves no button, even with the page scrolled down to the ne
   expect tab.bounding_box(css("h1")).y < 0.0
   player.save(foam, solved(player.level.puzzle))
   expect tab.is_visible("Next foam") and stage_boxes(tab) == boxes
+}
+
+test "the network's count moves no button as it grows" {
+  set_time_limit(180s)
+  player = play(36)
+  at_start = measure_windows(player.tab)
+  puzzle = player.level.puzzle
+  player.save(36, Board.marked(puzzle, List.filled(puzzle.walls.size, Mark.kept)))
+  expect player.tab.has_text(css("#contacts"), " to a ?")
+    and measure_windows(player.tab) == at_start
 }

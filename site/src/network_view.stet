@@ -16,6 +16,7 @@ pub view NetworkView() {
   // Each contact is counted by the numbers at both of its ends.
   live needed = @numbers.sum(number => number else 0) / 2
   live made = @network.links.count(link => @numbers[link.to] is not none)
+  live to_blanks = @network.links.size - @made
 
   task draw {
     restart on @network, game.spotlit, @width
@@ -28,7 +29,11 @@ pub view NetworkView() {
   <section class="network panel" aria-label="Contacts">
     <header>
       <h2>"Contacts"</h2>
-      <p id="contacts">"{@made} settled · {@needed} in the answer"</p>
+      <p id="contacts">
+        "{@made} settled"
+        if @to_blanks > 0 { " + {@to_blanks} to a ?" }
+        " · {@needed} in the answer"
+      </p>
     </header>
     <canvas
       id="network"

@@ -35,6 +35,7 @@ test "a blank cell behind a kept wall is drawn as a neighbor" {
   player.tab.click("Keep")
   player.click(player.wall(8, 7))
   expect is_linked(player, 8, 7) and player.tab.texts(css(".network li"))[3] == "A 2 has 1"
+  expect player.tab.texts(css("#contacts")) == ["2 settled + 1 to a ? · 5 in the answer"]
 }
 
 test "the arrow keys pick out contacts too" {
