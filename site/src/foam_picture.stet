@@ -5,6 +5,8 @@ import ./film { Film, Skin }
 import ./level { Level }
 import ./neighbors
 import ./paint { Pen }
+import ./point { Point }
+import ./shut_off
 import ./soap { Soap }
 
 pub fn draw_board(pen: Pen, level: Level, board: Board) {
@@ -32,6 +34,7 @@ pub fn draw_board(pen: Pen, level: Level, board: Board) {
 
   for skin in film.skins { draw_skin(pen, level, film, skin, board) }
   pixel = paint.pixel(pen)
+  for cell in shut_off.cells(board) { draw_stripes(pen, level, cell, pixel) }
   for wall in 0..foam.walls.size { draw_wall(pen, level, board, wall, pixel) }
   for skin in film.skins {
     number = board.puzzle.numbers[skin.bubble] else continue
@@ -55,6 +58,22 @@ fn draw_skin(pen: Pen, level: Level, film: Film, skin: Skin, board: Board) {
     paint.soft_shape(pen, film.outlines(skin), level.grain() * 0.03)
     paint.fill(pen, "rgb(170 200 255 / 0.11)")
   }
+}
+
+// Stripes mark a cell that's shut off, since red is for crowding and gold is for hints.
+fn draw_stripes(pen: Pen, level: Level, cell: Int, pixel: F64) {
+  pen.save()
+  pen.begin_path()
+  for corner in level.foam.polygon(cell) { pen.line_to(corner.x, corner.y) }
+  pen.clip()
+  along = Point { x: 1.0, y: -1.0 }.times(level.foam.cell_width)
+  for stripe in -8..=8 {
+    middle = level.foam.center(cell).plus(along.turned().times(F64(stripe) * 0.11))
+    paint.line(pen, middle.minus(along), middle.plus(along))
+    paint.stroke(pen, "rgb(170 200 255 / 0.55)", max(level.grain() * 0.04, 1.5 * pixel))
+  }
+
+  pen.restore()
 }
 
 // However small the cells are, a faint wall has to show, and a kept one has to be bolder.

@@ -63,3 +63,50 @@ test "with cells of any size, a faint wall is a pixel wide or more, and a kept o
     expect section(player, kept).all(alpha => alpha == 255)
   }
 }
+
+// A stripe runs through the middle of a cell that's shut off.
+fn striped_cells(player: Player) -> List<Int> {
+  wait(1s)
+  puzzle = player.level.puzzle
+  puzzle.cells().filter(cell => {
+    pixel = player.pixel(player.cell(cell))
+    color = player.tab.color_at(css("#foam"), pixel.x, pixel.y)
+    not puzzle.is_numbered(cell) and color.a > 100 and color.b > color.g > color.r
+  })
+}
+
+fn red_cells(player: Player) -> List<Int> {
+  player.level.puzzle.numbered_cells().filter(cell => {
+    soap = player.soap(cell)
+    soap.r > 2 * soap.g and soap.r > 2 * soap.b
+  })
+}
+
+fn keep_three_walls(player: Player, cell: Int) {
+  beside = player.level.puzzle.walls.filter_map(wall => wall.across_from(cell))
+  expect beside.size == 3 and not player.level.puzzle.is_numbered(cell)
+  player.tab.click("Keep")
+  for other in beside { player.click(player.wall(cell, other)) }
+}
+
+test "a cell that kept walls shut off is striped, until one is taken back" with test_tabs {
+  set_time_limit(120s)
+  player = play(22)
+  rightmost = player.level.puzzle.cells().max_by(cell => player.cell(cell).x) else 0
+  keep_three_walls(player, rightmost)
+  expect striped_cells(player) == [rightmost] and red_cells(player) == []
+  expect player.status() == "Kept walls shut 1 cell off from every number."
+  expect player.tab.count(css("#status .trouble")) == 0
+  expect player.tab.texts(css("#contacts")) == ["9 settled + 1 to a ? · 26 in the answer"]
+  player.tab.click("Undo")
+  expect striped_cells(player) == [] and player.status() == "21 cells still need a number."
+}
+
+test "a cell that's shut off is still striped while the status tells of crowding" with test_tabs {
+  player = play(1)
+  upper_left = [2, 5, 6].min_by(cell => player.cell(cell).x + player.cell(cell).y) else 0
+  keep_three_walls(player, upper_left)
+  expect striped_cells(player) == [upper_left] and red_cells(player).size == 2
+  expect player.status() == "2 red bubbles are crowded: they touch too many others."
+  expect player.tab.texts(css("#contacts")) == ["3 settled + 2 to a ? · 3 in the answer"]
+}

@@ -25,7 +25,7 @@ pub fn divides(board: Board, wall: Wall, first: Int, second: Int) -> Bool {
 }
 
 // The bubbles beside this one as the board stands. Some of them may yet be merged.
-fn touching(board: Board, bubble: Int) -> List<Int> {
+pub fn touching(board: Board, bubble: Int) -> List<Int> {
   claim result.size == neighbor_count(board.puzzle, board.bubble_of, bubble)
   claim result.all_distinct(other => other)
   claim every other in result { share_a_wall(board.puzzle, board.bubble_of, bubble, other) }

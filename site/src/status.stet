@@ -1,6 +1,7 @@
 // Says in a sentence how a board stands.
 import ./board { Board, Refusal }
 import ./neighbors
+import ./shut_off
 
 pub table explain(refusal: Refusal) -> Str {
   :two_numbers      => "That wall has to stay: a bubble holds only one number."
@@ -29,6 +30,11 @@ pub fn describe(board: Board) -> Text {
 
   if not crowded.is_empty() {
     return "{crowded.size} red bubbles are crowded: they touch too many others."
+  }
+
+  stuck = shut_off.cells(board).size
+  if stuck > 0 {
+    return "Kept walls shut {stuck.with_noun("cell", "cells")} off from every number."
   }
 
   loose = board.puzzle.cells().count(cell => not board.is_claimed(cell))

@@ -15,3 +15,8 @@ expect describe(played("231"))
   == "Every cell is taken, but the 2 and 3 with unlit dots have too few neighbors."
 
 expect describe(played("121")) == "All 3 bubbles have just the neighbors they wanted."
+
+expect describe(played("1..", kept: [(1, 2)])) == "Kept walls shut 1 cell off from every number."
+
+expect describe(played("1...", popped: [(2, 3)], kept: [(1, 2)]))
+  == "Kept walls shut 2 cells off from every number."
