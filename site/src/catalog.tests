@@ -1,5 +1,6 @@
 import crc
 import ./exhaustive { all_solutions, is_solution }
+import ./samples { level_at, level_count }
 import ./solver { solve }
 
 expect recipes.size == foam_count
@@ -73,7 +74,7 @@ test "the chapters hold every foam once, in order" {
 }
 
 test "every foam can be solved without a guess" {
-  puzzle = load(each(1..=foam_count)).puzzle
+  puzzle = level_at(each(1..=level_count)).puzzle
   expect solve(puzzle) is some(solution) and is_solution(puzzle, solution)
 }
 
@@ -82,7 +83,7 @@ test "a full search finds just one solution to each lesson" {
 }
 
 test "every wall and cell of every foam can be pointed at" {
-  foam = load(each(1..=foam_count)).foam
+  foam = level_at(each(1..=level_count)).foam
   for wall in 0..foam.walls.size { expect foam.wall_near(foam.middle(wall)) == wall }
   for cell in 0..foam.cells.size {
     expect foam.cell_at(foam.center(cell)) == cell and foam.wall_near(foam.center(cell)) is none

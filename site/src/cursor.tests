@@ -1,7 +1,7 @@
-import ./catalog { foam_count, load }
+import ./samples { level_at, level_count }
 
 test "the arrow keys reach every wall of every foam" {
-  foam = load(each(1..=foam_count)).foam
+  foam = level_at(each(1..=level_count)).foam
   var seen = Set<Int>()
   var waiting: List<Int?> = [none]
   while waiting.pop() is some(from) {

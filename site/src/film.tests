@@ -1,5 +1,5 @@
-import ./catalog { foam_count, load }
 import ./grids { scribbled }
+import ./samples { level_at, level_count }
 import ./solver { solve }
 
 fn check_outlines(film: Film, foam: Foam, bubble_of: [Int]) {
@@ -12,7 +12,7 @@ fn check_outlines(film: Film, foam: Foam, bubble_of: [Int]) {
 }
 
 test "each bubble's outline holds its own cells and no others" {
-  level = load(each(1..=foam_count))
+  level = level_at(each(1..=level_count))
   solution = solve(level.puzzle) else panic("every foam has a solution")
   film = Film(level.foam, solution)
   expect film.skins.size == level.puzzle.numbered_cells().size
@@ -20,8 +20,8 @@ test "each bubble's outline holds its own cells and no others" {
 }
 
 test "so does that of any bubble that a player makes on the way" {
-  number = each(1..=foam_count)
-  level = load(number)
+  number = each(1..=level_count)
+  level = level_at(number)
   bubble_of = scribbled(level.puzzle, 2 * level.puzzle.walls.size, number).bubble_of
   film = Film(level.foam, bubble_of)
   expect film.skins.size == Set.of(bubble_of).size

@@ -1,4 +1,5 @@
-import ./catalog { foam_count, load }
+import ./catalog { load }
+import ./samples { level_at, level_count }
 
 const hair = 1e-9
 
@@ -59,7 +60,7 @@ test "cells have a wall exactly when they share more than a point" {
 }
 
 test "in every foam that's played, the rules get a wall just where cells share more than a point" {
-  level = load(each(1..=foam_count))
+  level = level_at(each(1..=level_count))
   expect level.puzzle.cell_count() == level.foam.cells.size
   check_walls(level.foam, level.puzzle.walls)
 }

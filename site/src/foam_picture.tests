@@ -1,11 +1,11 @@
 import test_tabs { css, wait }
-import ./catalog { foam_count, load }
 import ./grids { scribbled }
 import ./playing { Player, play }
+import ./samples { level_at, level_count }
 
 test "in every foam, a bubble is red just when it's crowded" {
-  number = each(1..=foam_count)
-  level = load(number)
+  number = each(1..=level_count)
+  level = level_at(number)
   board = scribbled(level.puzzle, each(0, 2) * level.puzzle.walls.size, number)
   for bubble in Set.of(board.bubble_of) {
     color = soap_of(level, board, bubble)

@@ -1,5 +1,5 @@
-// Makes the puzzles for catalog.stet. It starts with a number in every cell, and tries small
-// changes at random. It keeps only those after which the solver can still finish.
+// Makes the puzzles for catalog.stet and blower.stet. It starts with a number in every cell, and
+// tries small changes at random. It keeps only those after which the solver can still finish.
 import random { Rng }
 import ./foam { Foam }
 import ./level { Recipe }
@@ -29,11 +29,12 @@ pub fn generate(cells: Size, bubbles: Int, seed: Int) -> Recipe? {
   none
 }
 
+// This draws only by `below` and `float`, which Stet keeps the same from one release to the next.
 fn changed(owner: [Int], walls: [Wall], edit rng: Rng) -> List<Int> {
   var result: List<Int> = copy owner
-  for _ in 0..rng.between(1, 3) {
+  for _ in 0..=rng.below(3) {
     wall = walls[rng.below(walls.size)]
-    (cell, other) = if rng.chance(0.5) { (wall.a, wall.b) } else { (wall.b, wall.a) }
+    (cell, other) = if rng.float() < 0.5 { (wall.a, wall.b) } else { (wall.b, wall.a) }
     if result[cell] == result[other] {
       // The number moves within its bubble.
       result = renamed(result, result[cell], cell)

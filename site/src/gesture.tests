@@ -1,7 +1,7 @@
 import ./board { Mark }
-import ./catalog { foam_count, load }
 import ./foam { Edge }
 import ./grids { played }
+import ./samples { level_at, level_count }
 
 // Four unit squares in a row, with walls at x = 1, 2 and 3.
 fn strip() -> Foam {
@@ -50,7 +50,7 @@ test "a drag keeps the faint walls that it crosses" {
 }
 
 test "on every foam, a drag through the middle of a wall marks that wall and no other" {
-  level = load(each(1..=foam_count))
+  level = level_at(each(1..=level_count))
   (foam, puzzle) = (level.foam, level.puzzle)
   tool = each(Tool.all)
   for i, wall in puzzle.walls {

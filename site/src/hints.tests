@@ -1,7 +1,8 @@
-import ./catalog { foam_count, load }
+import ./catalog { load }
 import ./grids { played, scribbled, solved }
 import ./moves { Tool }
 import ./neighbors { is_solved }
+import ./samples { level_at, level_count }
 import ./status { crowded_bubbles }
 
 fn said(board: Board) -> Text { explain(board, hint_for(board) else return "") }
@@ -22,7 +23,7 @@ test reason {
 
 test "hints alone solve every foam, and nothing is called crowded on the way" {
   set_time_limit(120s)
-  var board = Board(load(each(1..=foam_count)).puzzle)
+  var board = Board(level_at(each(1..=level_count)).puzzle)
   for _ in 0..board.puzzle.numbers.count(number => number is none) {
     board = follow(board, hint_for(board) else panic("the hints ran out"))
     expect crowded_bubbles(board).is_empty()
@@ -43,8 +44,8 @@ test "hints lead out of any mess" (taps: List<(u8, Tool)>) {
 
 test "on every foam, hints point at just the wrong marks, and then finish from the right ones" {
   set_time_limit(120s)
-  number = each(1..=foam_count)
-  answer = solved(load(number).puzzle)
+  number = each(1..=level_count)
+  answer = solved(level_at(number).puzzle)
   var board = scribbled(answer.puzzle, answer.marks.size / 2, number)
   marks = copy board.marks
   for wall, mark in marks {

@@ -1,9 +1,9 @@
-import ./catalog { foam_count, load }
 import ./grids { scribbled, solved }
 import ./level { Level }
+import ./samples { level_at, level_count }
 
 test "in a solved foam's network, each number has that many lines, and none runs under a node" {
-  level = load(each(1..=foam_count))
+  level = level_at(each(1..=level_count))
   network = Network(level.foam, solved(level.puzzle))
   for node in network.nodes {
     lines = network.links.count(link => link.from == node.bubble or link.to == node.bubble)
@@ -14,8 +14,8 @@ test "in a solved foam's network, each number has that many lines, and none runs
 }
 
 test "midway, each settled contact has one line, and a blank node is there only to end one" {
-  number = each(1..=foam_count)
-  Level { foam, puzzle, .. } = load(number)
+  number = each(1..=level_count)
+  Level { foam, puzzle, .. } = level_at(number)
   board = scribbled(puzzle, 2 * puzzle.walls.size, number)
   network = Network(foam, board)
   for bubble in puzzle.numbered_cells() {

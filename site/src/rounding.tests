@@ -1,7 +1,7 @@
 import math { pi }
-import ./catalog { foam_count, load }
 import ./exhaustive { neighbors_of }
 import ./grids { solved }
+import ./samples { level_at, level_count }
 
 fn length_of(film: Film, pieces: [(Int, Int)]) -> F64 {
   pieces.sum(((from, to)) => film.beads[from].distance_to(film.beads[to]))
@@ -23,7 +23,7 @@ fn roundness(film: Film) -> F64 {
 
 test "a foam that has rounded out still shows its solution" {
   set_time_limit(120s)
-  level = load(each(1..=foam_count))
+  level = level_at(each(1..=level_count))
   answer = solved(level.puzzle).bubble_of
   before = Film(level.foam, answer)
   var rounding = Rounding(before)

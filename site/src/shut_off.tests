@@ -1,6 +1,7 @@
-import ./catalog { foam_count, load }
+import ./catalog { load }
 import ./grids { grid, played, scribbled, solved }
 import ./board { Mark }
+import ./samples { level_at, level_count }
 
 expect cells(played("1..")) == []
 expect cells(played("1..", kept: [(1, 2)])) == [2]
@@ -49,7 +50,7 @@ test "a cell is shut off just when no amount of popping gives it a number" {
 
 test "keeping every real wall shuts nothing off, and keeping the numbers' walls shuts off the rest" {
   set_time_limit(120s)
-  answer = solved(load(each(1..=foam_count)).puzzle)
+  answer = solved(level_at(each(1..=level_count)).puzzle)
   puzzle = answer.puzzle
   real = answer.marks.map(mark => if mark == :faint { Mark.kept } else { Mark.faint })
   expect cells(Board.marked(puzzle, real)) == []

@@ -1,0 +1,70 @@
+import crc
+import ./exhaustive { is_solution }
+import ./fresh { FoamSize }
+import ./grids
+import ./puzzle { Wall }
+import ./samples { fresh_samples }
+
+test "each name still gives the foam that it was released as" {
+  set_time_limit(120s)
+  (slug, recipe) = each(fresh_samples)
+  expect make(Name.from_slug(slug) else panic("that's a name")) == recipe
+}
+
+// Saved marks go by a wall's position in the list, so the order of the walls is part of a foam.
+fn fingerprint(puzzle: Puzzle) -> Text {
+  numbers = puzzle.numbers.map(number => number.map(it => "{it}") else ".")
+  (numbers + puzzle.walls.map(wall => "{wall.a}-{wall.b}")).join(" ")
+}
+
+// If a checksum differs, put the code back as it was, and don't change the checksum.
+test "the first names of each size give sound foams, which are all different and never change" {
+  set_time_limit(180s)
+  (size, cells, most_numbers, count, checksum) = each(
+    (FoamSize.suds, 15, 6, 12, "3c6efd45"),
+    (FoamSize.lather, 24, 10, 12, "9001fbca"),
+    (FoamSize.froth, 36, 15, 4, "3a813ab3"),
+    (FoamSize.spindrift, 52, 24, 4, "90455295"),
+  )
+  puzzles = List.filled_by(count, i => Level(make(Name { size, number: 101 + i })).puzzle)
+  for puzzle in puzzles {
+    expect puzzle.cell_count() == cells and puzzle.numbered_cells().size <= most_numbers
+    expect solver.solve(puzzle) is some(solution) and is_solution(puzzle, solution)
+  }
+
+  expect Set.of(puzzles.map(fingerprint)).size == count
+  expect crc.crc32(0, puzzles.map(fingerprint).join(",")).hex(8) == checksum
+}
+
+test "a layout with a cell that's too thin to tap is passed over" {
+  set_time_limit(120s)
+  thin = Foam(52, 1000410)
+  expect thin.cells.size == 52 and not is_clear(thin)
+  expect List.filled_by(52, cell => thin.wall_near(thin.center(cell))).any(wall => wall is not none)
+  expect make(Name { size: :spindrift, number: 410 }).seed == 2000410
+}
+
+test "a layout isn't clear if a wall is missing, doubled or at a point, or two cells all but touch" {
+  good = Foam(30, 1)
+  expect is_clear(good)
+  var bad = copy good
+  cells = List.filled_by(30, cell => cell)
+  match each("missing", "doubled", "at a point", "all but touching", "flat") {
+    "missing" => _ = bad.walls.pop()
+    "doubled" => bad.walls.push(good.walls[0])
+    "at a point" => for a in cells {
+      b = cells.first_where(it => good.cells[a].count(corner => good.cells[it].has(corner)) == 1)
+      bad.walls.push(Wall { a, b: b else continue })
+    }
+    "all but touching" => {
+      (from, to) = good.ends(0)
+      bad.corners[good.edges[0].from] = to.toward(from, 0.1)
+    }
+    else => bad.cells[0].truncate(2)
+  }
+
+  expect not is_clear(bad)
+}
+
+expect needs_no_guess(grids.grid("11."))
+expect not needs_no_guess(grids.grid("1.1")) and not needs_no_guess(grids.grid("21."))
