@@ -1,4 +1,5 @@
 // The names of the foams that the page makes for itself.
+import json { Json }
 
 pub const last_number = 999999
 pub type FreshNumber = Int where 1 <= it <= last_number
@@ -10,7 +11,10 @@ pub table FoamSize | title: Str  | cells: Size | most_numbers: Int {
   spindrift        | "Spindrift" | 52          | 24
 }
 
+FoamSize is Json
+
 pub data Name { size: FoamSize, number: FreshNumber }
+Name is Json
 
 pub fn Name.title(self) -> Text { "{@size.title} {@number}" }
 

@@ -1,4 +1,5 @@
 // A puzzle together with the foam that it's played on.
+import json { Json }
 import ./foam { Foam }
 import ./hues
 import ./puzzle { Puzzle }
@@ -8,6 +9,7 @@ const radix = 36
 // `seed` lays out the foam. `numbers` has a dot for each blank cell, and a digit for each of the
 // others, where the letters go on from 9.
 pub data Recipe { seed: Int, numbers: Text }
+Recipe is Json
 
 pub data Level { foam: Foam, puzzle: Puzzle, hues: Map<Int, F64> }
 
