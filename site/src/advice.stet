@@ -1,6 +1,7 @@
 // The panel beside the foam, which teaches, and then leads on to the next foam.
 import icons { Icon }
-import ./catalog { FoamNumber, foam_count }
+import ./catalog { foam_count }
+import ./foam_id { FoamId }
 import ./game
 
 // The first foams were chosen to suit their lessons.
@@ -42,8 +43,11 @@ const tips: List<(Text, Text)> = [
   ),
 ]
 
-fn advice_for(number: FoamNumber) -> (Text, Text) {
-  lessons.get(number - 1) else tips[(number - 1) % tips.size]
+fn advice_for(foam: FoamId) -> (Text, Text) {
+  match foam {
+    :numbered(number) => lessons.get(number - 1) else tips[(number - 1) % tips.size]
+    :fresh(name) => tips[name.number % tips.size]
+  }
 }
 
 pub view Advice() {
@@ -51,7 +55,7 @@ pub view Advice() {
     if game.is_solved {
       <Congratulations/>
     } else {
-      (title, text) = advice_for(game.number)
+      (title, text) = advice_for(game.open_foam)
       <h2>{title}</h2>
       <p>{text}</p>
     }
@@ -60,9 +64,12 @@ pub view Advice() {
 
 view Congratulations() {
   <h2>"The foam has settled"</h2>
-  if game.progress.unsolved_after(game.number) is some(next) {
+
+  :numbered(number) = game.open_foam else return
+
+  if game.progress.unsolved_after(number) is some(next) {
     <p>"That’s {game.progress.solved.size} of {foam_count} solved."</p>
-    <button class="primary" on.click={game.open(next)}>
+    <button class="primary" on.click={game.open(:numbered(next))}>
       "Next foam" <Icon name={icons.arrow_right}/>
     </button>
   } else {

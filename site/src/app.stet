@@ -1,8 +1,8 @@
 import icons { Icon }
+import site
 import widgets/shortcuts
 import widgets/tooltips { Tooltips }
 import ./advice { Advice }
-import ./catalog
 import ./foam_view { FoamView }
 import ./gallery { Gallery }
 import ./game
@@ -15,6 +15,9 @@ import ./speaker { Speaker, WebAudio }
 import ./status
 import ./toolbar { Toolbar }
 
+// The solver's sets are 64-bit numbers, which JavaScript is slow at.
+const config = site.Config { wasm: ["site/src/blower"] }
+
 with Speaker = WebAudio {}
 
 // Nothing sounds except by way of `sound.play`, which heeds the switch.
@@ -26,7 +29,7 @@ view Page() {
 
   <main
     class="game"
-    class.lesson={catalog.chapter_of(game.number) == :lessons}
+    class.lesson={game.open_foam.is_lesson()}
     on.keydown={
       if @listener.press(event, keys.commands) is some(action) {
         keys.perform(action, event.repeat)
@@ -51,9 +54,7 @@ view Masthead() {
 
   <header>
     <h1>"Counting Bubble Neighbors"</h1>
-    <p class="place">
-      "Foam {game.number} of {catalog.foam_count} · {catalog.chapter_of(game.number).title}"
-    </p>
+    <p class="place">{game.open_foam.heading()}</p>
     <button class="ghost small" on.click={@is_choosing = true}>
       <Icon name={icons.bubbles}/>"Foams"
     </button>
@@ -81,7 +82,12 @@ view Masthead() {
 
 view StatusLine() {
   <p id="status" role="status">
-    if game.refusal is some(refusal) {
+    if game.is_blowing {
+      <span>
+        "Blowing a fresh foam…"
+        if game.is_stalled { " It can’t start until there’s a connection." }
+      </span>
+    } else if game.refusal is some(refusal) {
       <span class="trouble">{status.explain(refusal)}</span>
     } else if game.hint is some(hint) {
       <span class="golden">{hints.explain(game.committed, hint)}</span>

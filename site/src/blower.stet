@@ -18,7 +18,7 @@ const corner_room = 0.2
 
 // A few seeds give no good foam, so each name has an endless supply, which it shares with no other
 // name of its size and with none of the catalog's foams.
-pub fn make(name: Name) -> Recipe {
+export fn make(name: Name) -> Recipe {
   claim has_one_answer(Level(result).puzzle)
 
   var seed: Int = name.number

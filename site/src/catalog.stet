@@ -17,7 +17,9 @@ pub fn chapter_of(number: FoamNumber) -> Chapter {
   Chapter.all.first_where(chapter => number <= chapter.last) else panic("every foam has a chapter")
 }
 
-pub fn load(number: FoamNumber) -> Level { Level(recipes[number - 1]) }
+pub fn recipe_for(number: FoamNumber) -> Recipe { recipes[number - 1] }
+
+pub fn load(number: FoamNumber) -> Level { Level(recipe_for(number)) }
 
 const recipes: List<Recipe> = [
   // First breaths

@@ -21,9 +21,13 @@ pub data Foam {
   cell_width: F64,
 }
 
+pub fn Foam.empty() -> Foam {
+  Foam { corners: [], cells: [], walls: [], edges: [], cell_width: 1.0 }
+}
+
 pub fn Foam.new(cell_count: Size, seed: Int) -> Foam {
   var rng = random.new(seed)
-  var foam = Foam { corners: [], cells: [], walls: [], edges: [], cell_width: 1.0 }
+  var foam = Foam.empty()
   for polygon in voronoi.raft(cell_count, edit rng) { foam.add_cell(polygon) }
   while foam.shortest_edge() is some(edge) and foam.length_of(edge) < shortest_wall {
     foam.shrink(edge)

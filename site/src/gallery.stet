@@ -27,7 +27,7 @@ pub view Gallery(on.close) {
           <Thumbnail
             number={number}
             on.choose={
-              game.open(number)
+              game.open(:numbered(number))
               on.close()
             }
           />
@@ -43,8 +43,8 @@ view Thumbnail(number: FoamNumber, on.choose) {
   <button
     class="plain"
     aria-label="Foam {number}{if @is_solved { ", solved" } else { "" }}"
-    aria-current={number == game.number}
-    autofocus={number == game.number}
+    aria-current={game.open_foam == :numbered(number)}
+    autofocus={game.open_foam == :numbered(number)}
     on.click={on.choose()}
   >
     <canvas key={@is_solved} on.mount={await draw(element, number, @is_solved)}></canvas>

@@ -1,11 +1,17 @@
 // The foam that's being played, and every way to change it.
 import router
 import storage
+import worker
 import extra/undo { History }
+import ./blower
 import ./board { Board, Refusal }
 import ./catalog { FoamNumber }
+import ./foam_id { FoamId }
+import ./fresh { Name }
+import ./fresh_progress { FreshProgress }
 import ./gesture { Gesture }
 import ./hints { Hint }
+import ./level { Level, Recipe }
 import ./moves { Tool }
 import ./neighbors
 import ./point { Point }
@@ -13,11 +19,27 @@ import ./progress { Progress }
 import ./sound
 
 live saved = storage.slot("progress", Progress {}, on.outside_change: catch_up())
-live last_opened = storage.slot("last-opened", 1)
+live saved_fresh = storage.slot("fresh-progress", FreshProgress {}, on.outside_change: catch_up())
 pub live progress = @saved.value
+pub live fresh_progress = @saved_fresh.value
 
-pub var number: FoamNumber = number_in_address() else FoamNumber.of(@last_opened.value) else 1
-pub live level = catalog.load(@number)
+// The foam last used is the fresh one that `last_fresh` names, if it isn't empty.
+live last_opened = storage.slot("last-opened", 1)
+live last_fresh = storage.slot("last-fresh", "")
+
+pub var open_foam = FoamId.from_query(router.query("fresh"), router.query("foam")) else last_used()
+
+// This is none while a fresh foam is being made.
+var recipe = known_recipe(@open_foam)
+pub live is_blowing = @recipe is none
+pub live level = if @recipe is some(known) { Level(known) } else { Level.empty() }
+
+// The code that makes foams is fetched when it's first needed, and that can fail.
+pub var is_stalled = false
+
+// Whether the foam was chosen in the page, and so will count as used once it's ready.
+var was_chosen = false
+
 pub var tool = Tool.pop
 
 // Why the last thing that the player tried wasn't allowed.
@@ -30,7 +52,7 @@ pub var aimed_wall: Int? = none
 // The finger or the mouse that's down on the foam. It stays down even if its press is dropped.
 pub var pointer: Int? = none
 
-pub var committed = @progress.board_for(@number, @level.puzzle)
+pub var committed = saved_board()
 
 // The cell that the mouse is over, or those on either side of the arrow keys' wall.
 var pointed_cells: List<Int> = []
@@ -47,7 +69,7 @@ pub live spotlit = if @is_solved {
   numbered_bubbles_at(@shown, @pointed_cells)
 }
 
-pub live is_solved = neighbors.is_solved(@committed)
+pub live is_solved = not @is_blowing and neighbors.is_solved(@committed)
 pub live is_untouched = @committed.marks.all(mark => mark == :faint)
 pub live can_undo = @history.can_undo()
 pub live can_redo = @history.can_redo()
@@ -56,21 +78,70 @@ pub live can_redo = @history.can_redo()
 tested claim if @is_solved { @refusal is none and @hint is none and @press is none }
 
 // The board on the screen is the one that a reload would bring back.
-tested claim @committed == @progress.board_for(@number, @level.puzzle)
+tested claim @committed == saved_board()
 
-fn number_in_address() -> FoamNumber? { FoamNumber.of(try router.query("foam")?.to_int()) }
+fn last_used() -> FoamId {
+  if Name.from_slug(@last_fresh.value) is some(name) { return :fresh(name) }
+  :numbered(FoamNumber.of(@last_opened.value) else 1)
+}
 
-pub fn open(chosen: FoamNumber) {
-  @number = chosen
+fn note_as_used() {
+  match @open_foam {
+    :numbered(number) => {
+      @last_opened.set(number)
+      @last_fresh.set("")
+    }
+    :fresh(name) => @last_fresh.set(name.slug())
+  }
+}
+
+fn known_recipe(foam: FoamId) -> Recipe? {
+  match foam {
+    :numbered(number) => catalog.recipe_for(number)
+    :fresh(name) => @fresh_progress.recipe_for(name)
+  }
+}
+
+fn saved_board() -> Board {
+  match @open_foam {
+    :numbered(number) => @progress.board_for(number, @level.puzzle)
+    :fresh(name) => @fresh_progress.board_for(name, @level.puzzle)
+  }
+}
+
+pub fn open(chosen: FoamId) {
+  @open_foam = chosen
+  @recipe = known_recipe(chosen)
+  @was_chosen = true
   point_at(none)
-  @last_opened.set(chosen)
-  router.replace("?foam={chosen}")
+  if not @is_blowing { note_as_used() }
+  router.replace(chosen.address())
   catch_up()
+}
+
+// Opening another foam stops this task and its worker, so an abandoned foam never arrives.
+task blow {
+  run while @is_blowing
+  restart on @open_foam
+
+  :fresh(name) = @open_foam else panic("only a fresh foam has to be made")
+  @is_stalled = false
+  loop {
+    if await worker.run(() => blower.make(name)) is some(made) {
+      @recipe = made
+      if @was_chosen { note_as_used() }
+      catch_up()
+      return
+    }
+
+    @is_stalled = true
+    await sleep(3s)
+  }
 }
 
 // Takes up the saved board. Undo has to forget the old one, or it could erase another tab's work.
 fn catch_up() {
-  latest = @progress.board_for(@number, @level.puzzle)
+  latest = saved_board()
   if latest == @committed { return }
   @committed = latest
   @history.clear()
@@ -81,6 +152,7 @@ fn catch_up() {
 fn was_behind() -> Bool {
   seen = copy @committed
   @saved.read_again()
+  @saved_fresh.read_again()
   @committed != seen
 }
 
@@ -197,7 +269,15 @@ fn leave_old_board() {
 
 fn after_change() {
   leave_old_board()
-  (played, board) = (@number, @committed)
-  @saved.change(it => it.note(played, board))
-  @last_opened.set(played)
+
+  // The keys for Undo and Redo work even with nothing to undo, and that's no move.
+  if @committed == saved_board() { return }
+  board = @committed
+  made_from = @recipe else panic("a foam that's being made has no walls to mark")
+  match @open_foam {
+    :numbered(number) => @saved.change(it => it.note(number, board))
+    :fresh(name) => @saved_fresh.change(it => it.note(name, made_from, board))
+  }
+
+  note_as_used()
 }

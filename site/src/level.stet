@@ -26,6 +26,11 @@ pub fn Level.new(recipe: Recipe) -> Level {
   Level { foam, puzzle, hues: hues.choose(foam, puzzle) }
 }
 
+// Stands in while a foam is being made. It has no walls, so it can't take a move.
+pub fn Level.empty() -> Level {
+  Level { foam: Foam.empty(), puzzle: Puzzle { numbers: [], walls: [] }, hues: Map() }
+}
+
 // The length that numbers and lines are sized by. It's a cell's width, unless the cells are huge.
 pub fn Level.grain(self) -> F64 { min(@foam.cell_width, 0.45) }
 

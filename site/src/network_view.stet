@@ -30,9 +30,11 @@ pub view NetworkView() {
     <header>
       <h2>"Contacts"</h2>
       <p id="contacts">
-        "{@made} settled"
-        if @to_blanks > 0 { " + {@to_blanks} to a ?" }
-        " · {@needed} in the answer"
+        if not game.is_blowing {
+          "{@made} settled"
+          if @to_blanks > 0 { " + {@to_blanks} to a ?" }
+          " · {@needed} in the answer"
+        }
       </p>
     </header>
     <canvas

@@ -4,10 +4,12 @@ import test_tabs { BrowserTab, TestColor, css, open_tab, wait }
 import ./board { Board, Mark }
 import ./catalog { FoamNumber }
 import ./cursor { Heading }
+import ./fresh_progress { FreshProgress }
 import ./grids { wall_between }
 import ./level { Level }
 import ./point { Point }
 import ./progress { Progress }
+import ./samples
 import ./solver
 
 pub data Player { tab: BrowserTab, level: Level }
@@ -16,6 +18,14 @@ pub fn play(number: FoamNumber) -> Player {
   tab = open_tab("/?foam={number}")
   tab.set_frame_rate(5)
   Player { tab, level: catalog.load(number) }
+}
+
+// Opens one of the fresh foams in samples.tests, and waits until it's ready.
+pub fn play_fresh(slug: Str, browser: Str = "tab") -> Player {
+  tab = open_tab("/?fresh={slug}", browser: browser)
+  tab.set_frame_rate(5)
+  wait(1s)
+  Player { tab, level: samples.fresh_level(slug) }
 }
 
 pub fn Player.pixel(self, place: Point, canvas: Str = "#foam") -> Point {
@@ -88,10 +98,16 @@ pub fn Player.swipe(self, place: Point, pixels: Point) {
 
 pub fn Player.status(self) -> Text { @tab.texts(css("#status"))[0] }
 
+pub fn Player.heading(self) -> Text { @tab.texts(css(".place"))[0] }
+
 // How many walls have this mark in what the browser has saved.
 pub fn Player.saved_marks(self, mark: Mark) -> Int {
   progress = json.decode<Progress>(@tab.stored(:local, "progress") else return 0)
   progress.marks.values().sum(marks => marks.count(it => it == mark))
+}
+
+pub fn Player.saved_fresh(self) -> FreshProgress {
+  json.decode<FreshProgress>(@tab.stored(:local, "fresh-progress") else return FreshProgress {})
 }
 
 // Saves this board for the foam, as another tab would.
@@ -123,4 +139,9 @@ pub fn Player.solve(self, count: Int = 100) {
     @click(@wall(from, step.cell))
     owner[step.cell] = step.bubble
   }
+}
+
+// Asks for a hint and takes it, once for each blank cell.
+pub fn Player.follow_hints(self) {
+  for _ in 0..2 * @level.puzzle.numbers.count(number => number is none) { @tab.press("h") }
 }

@@ -25,3 +25,7 @@ pub fn level_at(number: Int) -> Level {
   if number <= foam_count { return catalog.load(number) }
   Level(fresh_samples[number - foam_count - 1].1)
 }
+
+pub fn fresh_level(slug: Str) -> Level {
+  Level(fresh_samples.first_where(sample => sample.0 == slug)?.1 else panic("that's no sample"))
+}

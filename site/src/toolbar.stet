@@ -39,7 +39,11 @@ pub view Toolbar() {
     >
       <Icon name={icons.rotate_ccw}/>
     </button>
-    <button class="hint" disabled={game.is_solved} on.click={game.ask_for_hint()}>
+    <button
+      class="hint"
+      disabled={game.is_solved or game.is_blowing}
+      on.click={game.ask_for_hint()}
+    >
       <Icon name={icons.lightbulb}/>
       if game.hint is none { "Hint" } else { "Do it" }
     </button>
