@@ -115,6 +115,11 @@ dialog h3 { margin: 0.5rem 0 0; color: var(--quiet); font-size: 0.85rem }
 .shelf { display: grid; grid-template-columns: repeat(8, minmax(0, 1fr)); gap: 0.25rem; margin: 0.25rem 0 0 }
 .shelf button { display: block; padding: 0.4rem 0.55rem 0.1rem; border-radius: 0.9rem; font-size: 0.8rem }
 .shelf span { display: flex; justify-content: center; align-items: center; gap: 0.2rem }
+.fresh header { align-items: baseline; font-size: 0.85rem }
+.fresh .shelf span { line-height: 1.2; text-align: center }
+.fresh .shelf svg { flex: none }
+.sizes { display: grid; grid-template-columns: repeat(4, minmax(0, 1fr)); gap: 0.4rem; margin-top: 0.4rem }
+.sizes button { min-height: 2.5rem; background: var(--glass); border: var(--glass-edge) }
 .shelf button:hover, .shelf [aria-current="true"] { background: rgb(170 200 255 / 0.12) }
 
 /* A narrow or a short window has smaller words, and less room between things. */
@@ -131,6 +136,7 @@ dialog h3 { margin: 0.5rem 0 0; color: var(--quiet); font-size: 0.85rem }
 
 @media (width <= 52rem) {
   .shelf { grid-template-columns: repeat(4, minmax(0, 1fr)) }
+  .sizes { grid-template-columns: repeat(2, minmax(0, 1fr)) }
 }
 
 /* One column. The advice goes under the buttons, so that its words can't push them about. */

@@ -64,15 +64,23 @@ pub view Advice() {
 
 view Congratulations() {
   <h2>"The foam has settled"</h2>
-
-  :numbered(number) = game.open_foam else return
-
-  if game.progress.unsolved_after(number) is some(next) {
-    <p>"That’s {game.progress.solved.size} of {foam_count} solved."</p>
-    <button class="primary" on.click={game.open(:numbered(next))}>
-      "Next foam" <Icon name={icons.arrow_right}/>
-    </button>
-  } else {
-    <p>"That’s all {foam_count} of them, and every bubble is content. Thank you for playing!"</p>
+  match game.open_foam {
+    :numbered(number) => if game.progress.unsolved_after(number) is some(next) {
+      <p>"That’s {game.progress.solved.size} of {foam_count} solved."</p>
+      <NextFoam on.choose={game.open(:numbered(next))}/>
+    } else {
+      <p>"That’s all {foam_count} of them. Next comes a fresh one."</p>
+      <NextFoam on.choose={game.open_fresh(:spindrift)}/>
+    }
+    :fresh(name) => {
+      <p>"That’s {game.fresh_progress.solved_count()} fresh solved."</p>
+      <NextFoam on.choose={game.open_fresh(name.size)}/>
+    }
   }
+}
+
+view NextFoam(on.choose) {
+  <button class="primary" on.click={on.choose()}>
+    "Next foam" <Icon name={icons.arrow_right}/>
+  </button>
 }

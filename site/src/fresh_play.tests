@@ -1,6 +1,8 @@
 // Fresh foams in the page. Its clock moves only while a test waits, so until then a foam that's
 // being made isn't ready.
-import test_tabs { open_tab, wait }
+import test_tabs { css, open_tab, wait }
+import ./blower
+import ./fresh { FoamSize, Name }
 import ./level { Level }
 import ./playing { Player, play, play_fresh }
 import ./samples { fresh_level }
@@ -111,4 +113,77 @@ test "a fresh foam can be played when nothing can be saved, or what's saved can'
 
   player.solve()
   expect player.status() == "All 6 bubbles have just the neighbors they wanted."
+}
+
+test "a fresh foam is counted once, apart from the 36, and leads on to another of its size" {
+  set_time_limit(180s)
+  player = play_fresh("lather-4821")
+  tab = player.tab
+  tab.set_reduced_motion(true)
+  for round in 0..2 {
+    if round > 0 { tab.click("Start over") }
+    player.follow_hints()
+    tab.click("Foams")
+    expect tab.is_visible("0 of 36 solved") and tab.is_visible("1 fresh solved")
+    tab.click("Close")
+  }
+
+  tab.click("Next foam")
+  expect player.status() == blowing and tab.is_disabled("Undo")
+  wait(1s)
+  expect name_in_address(player) is some(name) and name.size == :lather and name.number != 4821
+  expect player.status().ends_with("cells still need a number.")
+}
+
+fn name_in_address(player: Player) -> Name? {
+  Name.from_slug(try player.tab.address().strip_prefix("/?fresh="))
+}
+
+test "each Fresh button opens a foam of its size, which is then the one to come back to" {
+  set_time_limit(120s)
+  size = each(FoamSize.all)
+  player = play(1)
+  for step in ["Foams", "Fresh {size.title}"] { player.tab.click(step) }
+  name = name_in_address(player) else panic("the address names the foam")
+  expect name.size == size and player.heading() == "Fresh · {size.title} {name.number}"
+  wait(1s)
+  player.tab.visit("/")
+  expect player.heading() == "Fresh · {size.title} {name.number}"
+}
+
+test "a foam that's abandoned never turns up" {
+  set_time_limit(120s)
+  player = play(1)
+  tab = player.tab
+  player.drag([4, [2, 5, 6].max_by(cell => player.cell(cell).y) else 0])
+  for step in ["Foams", "Fresh Spindrift"] { tab.click(step) }
+  expect player.status() == blowing
+  if each(false, true) {
+    tab.visit("/?foam=1")
+  } else {
+    for step in ["Foams", "Foam 1"] { tab.click(step) }
+  }
+
+  wait(10s)
+  expect tab.address() == "/?foam=1" and player.status() == "2 cells still need a number."
+  tab.click("Foams")
+  expect tab.count(css(".fresh canvas")) == 0 and tab.count(css(".fresh button")) == 4
+  tab.visit("/")
+  expect player.heading() == "Foam 1 of 36 · First breaths"
+}
+
+test "choosing one fresh foam while another is being made gives the second" {
+  set_time_limit(120s)
+  player = play(1)
+  for step in ["Foams", "Fresh Spindrift", "Foams", "Fresh Suds"] { player.tab.click(step) }
+  wait(10s)
+  for key in ["up", "k"] { player.tab.press(key) }
+  name = name_in_address(player) else panic("the address names the foam")
+  expect name.size == :suds and player.saved_fresh().recipe_for(name) == blower.make(name)
+}
+
+test "How to play mentions fresh foams" {
+  tab = play(1).tab
+  tab.click("How to play")
+  expect tab.has_text(css("dialog"), "as many fresh foams as you like")
 }

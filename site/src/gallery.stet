@@ -2,9 +2,11 @@
 import browser
 import icons { Icon }
 import widgets/dialog { Dialog }
-import ./catalog { Chapter, FoamNumber, foam_count }
+import ./catalog { Chapter, foam_count }
 import ./film { Film }
 import ./finale
+import ./foam_id { FoamId }
+import ./fresh { FoamSize }
 import ./game
 import ./level { Level }
 import ./paint { Pen, tint }
@@ -20,49 +22,78 @@ pub view Gallery(on.close) {
         <Icon name={icons.x}/>
       </button>
     </header>
+    <FreshShelf on.choose={on.close()}/>
     for chapter in Chapter.all {
       <h3>{chapter.title}</h3>
       <div class="shelf">
         for number in chapter.first..=chapter.last {
-          <Thumbnail
-            number={number}
-            on.choose={
-              game.open(:numbered(number))
-              on.close()
-            }
-          />
+          <Thumbnail foam={:numbered(number)} turn={number} on.choose={on.close()}/>
         }
       </div>
     }
   </Dialog>
 }
 
-view Thumbnail(number: FoamNumber, on.choose) {
-  live is_solved = game.progress.solved.has(number)
+view FreshShelf(on.choose) {
+  <section class="fresh" aria-label="Fresh">
+    <header>
+      <h3>"Fresh"</h3>
+      <p>"{game.fresh_progress.solved_count()} fresh solved"</p>
+    </header>
+    <div class="sizes">
+      for size in FoamSize.all {
+        <button
+          on.click={
+            game.open_fresh(size)
+            on.choose()
+          }
+        >
+          "Fresh {size.title}"
+        </button>
+      }
+    </div>
+    <div class="shelf">
+      for i, name in game.fresh_progress.recent key name.slug() {
+        <Thumbnail foam={:fresh(name)} turn={i} on.choose={on.choose()}/>
+      }
+    </div>
+  </section>
+}
+
+view Thumbnail(foam: FoamId, turn: Int, on.choose) {
+  live is_solved = game.has_solved(foam)
+
+  (label, caption) = match foam {
+    :numbered(number) => ("Foam {number}", "{number}")
+    :fresh(name) => (name.title(), name.title())
+  }
 
   <button
     class="plain"
-    aria-label="Foam {number}{if @is_solved { ", solved" } else { "" }}"
-    aria-current={game.open_foam == :numbered(number)}
-    autofocus={game.open_foam == :numbered(number)}
-    on.click={on.choose()}
+    aria-label="{label}{if @is_solved { ", solved" } else { "" }}"
+    aria-current={foam == game.open_foam}
+    autofocus={foam == game.open_foam}
+    on.click={
+      game.open(foam)
+      on.choose()
+    }
   >
-    <canvas key={@is_solved} on.mount={await draw(element, number, @is_solved)}></canvas>
+    <canvas key={@is_solved} on.mount={await draw(element, foam, turn, @is_solved)}></canvas>
     <span>
-      "{number}" if @is_solved { <Icon name={icons.check}/> }
+      {caption} if @is_solved { <Icon name={icons.check}/> }
     </span>
   </button>
 }
 
-fn draw(canvas: HTMLCanvasElement, number: FoamNumber, is_solved: Bool) {
+fn draw(canvas: HTMLCanvasElement, foam: FoamId, turn: Int, is_solved: Bool) {
   // The picture of an unsolved foam can't give its answer away, since that's never worked out.
   claim before solver.solve(_) { is_solved }
 
   // The pictures come one by one, since making them all at once would hold up the page.
-  await sleep(20ms * number)
+  await sleep(20ms * turn)
   pen = paint.fresh_pen(canvas) else return
-  level = catalog.load(number)
-  if is_solved { draw_solved(pen, level) } else { draw_unsolved(pen, level, number) }
+  level = Level(game.known_recipe(foam) else return)
+  if is_solved { draw_solved(pen, level) } else { draw_unsolved(pen, level, foam) }
 }
 
 fn draw_solved(pen: Pen, level: Level) {
@@ -74,8 +105,8 @@ fn draw_solved(pen: Pen, level: Level) {
   finale.draw_bubbles(pen, level, rounding.film, finale.settling_seconds)
 }
 
-fn draw_unsolved(pen: Pen, level: Level, number: FoamNumber) {
-  board = game.progress.board_for(number, level.puzzle)
+fn draw_unsolved(pen: Pen, level: Level, foam: FoamId) {
+  board = game.board_for(foam, level.puzzle)
   film = Film(level.foam, board.bubble_of)
   for skin in film.skins {
     paint.soft_shape(pen, film.outlines(skin), 0.015)

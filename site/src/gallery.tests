@@ -1,7 +1,10 @@
 import test_tabs { TestColor, css, wait }
 import ./board { Board }
+import ./blower
+import ./foam { Foam }
+import ./fresh { Name }
 import ./grids { scribbled, solved }
-import ./playing { Player, play }
+import ./playing { Player, play, play_fresh }
 import ./point { Point }
 
 with test_tabs
@@ -34,8 +37,12 @@ fn open_gallery(player: Player) {
   wait(1s)
 }
 
-fn colors(player: Player, foam: FoamNumber, places: [Point]) -> List<TestColor> {
-  canvas = "[aria-label='Foam {foam}'] canvas, [aria-label='Foam {foam}, solved'] canvas"
+fn colors(player: Player, foam: catalog.FoamNumber, places: [Point]) -> List<TestColor> {
+  colors_in(player, "Foam {foam}", places)
+}
+
+fn colors_in(player: Player, label: Str, places: [Point]) -> List<TestColor> {
+  canvas = "[aria-label='{label}'] canvas, [aria-label='{label}, solved'] canvas"
   half = player.tab.bounding_box(css(canvas)).width / 2.0
   places.map(place => {
     pixel = place.times(half / 1.04).plus(Point { x: half, y: half })
@@ -43,14 +50,17 @@ fn colors(player: Player, foam: FoamNumber, places: [Point]) -> List<TestColor> 
   })
 }
 
+fn expect_picture_of(player: Player, number: catalog.FoamNumber, board: Board) {
+  expect_picture(player, "Foam {number}", catalog.load(number).foam, board)
+}
+
 // Cells are joined just where the player has joined them, and their shade only tells which have a
 // number.
-fn expect_picture_of(player: Player, number: FoamNumber, board: Board) {
-  foam = catalog.load(number).foam
+fn expect_picture(player: Player, label: Str, foam: Foam, board: Board) {
   middles = List.filled_by(foam.walls.size, wall => foam.middle(wall))
-  expect colors(player, number, middles).map(color => color.a > 0)
+  expect colors_in(player, label, middles).map(color => color.a > 0)
     == List.filled_by(foam.walls.size, wall => board.is_inside_a_bubble(wall))
-  shades = colors(player, number, board.puzzle.cells().map(cell => foam.center(cell)))
+  shades = colors_in(player, label, board.puzzle.cells().map(cell => foam.center(cell)))
   for cell, shade in shades {
     expect shade.a > 0
     expect shades.find(shade)
@@ -107,4 +117,67 @@ test "only a foam that's been solved shows its answer, rounded and in color" {
   for other in [1, 3, 13] {
     expect_picture_of(player, other, Board(catalog.load(other).puzzle))
   }
+}
+
+fn fresh_shelf(player: Player) -> List<Text> { player.tab.texts(css(".fresh .shelf button")) }
+
+fn keep_a_wall(player: Player, level: Level, wall: Int) {
+  player.tab.click("Keep")
+  player.click(level.foam.middle(wall))
+}
+
+test "the Fresh shelf shows the twelve last played, and an older one comes back by its link" {
+  set_time_limit(300s)
+  player = play(1)
+  tab = player.tab
+  levels = List.filled_by(13, i => Level(blower.make(Name { size: :suds, number: i + 1 })))
+  for number in 1..=14 {
+    tab.visit("/?fresh=suds-{number}")
+    wait(100ms)
+    if number <= 13 { keep_a_wall(player, levels[number - 1], 0) }
+  }
+
+  open_gallery(player)
+  expect fresh_shelf(player) == List.filled_by(12, i => "Suds {13 - i}")
+  for i in 1..13 {
+    expect_picture(player, "Suds {i + 1}", levels[i].foam, Board(levels[i].puzzle))
+  }
+
+  // With no wait, there's no time to make it again.
+  tab.resize(1280, 800)
+  tab.click("Suds 7")
+  expect tab.address() == "/?fresh=suds-7" and tab.is_enabled("Start over")
+
+  tab.visit("/?fresh=suds-1")
+  expect player.color(levels[0].foam.middle(0)).a == 255
+  keep_a_wall(player, levels[0], 1)
+  tab.click("Foams")
+  expect fresh_shelf(player) == ["Suds 1"] + List.filled_by(11, i => "Suds {13 - i}")
+  tab.visit("/")
+  expect player.heading() == "Fresh · Suds 1"
+  expect [0, 1, 2].map(wall => player.color(levels[0].foam.middle(wall)).a == 255)
+    == [true, true, false]
+}
+
+test "a fresh foam's picture shows the player's bubbles, and its answer once it has been solved" {
+  set_time_limit(180s)
+  player = play_fresh("suds-7")
+  tab = player.tab
+  tab.set_reduced_motion(true)
+  player.solve(count: 3)
+  board = player.saved_fresh().board_for(Name { size: :suds, number: 7 }, player.level.puzzle)
+  expect board.marks.count(mark => mark == :popped) == 3
+  open_gallery(player)
+  expect_picture(player, "Suds 7", player.level.foam, board)
+  expect tab.is_visible("0 fresh solved") and tab.texts(css("[aria-current=true]")) == ["Suds 7"]
+
+  tab.click("Close")
+  tab.resize(1280, 800)
+  tab.click("Start over")
+  player.solve()
+  tab.click("Start over")
+  open_gallery(player)
+  soaps = colors_in(player, "Suds 7", board.puzzle.cells().map(cell => player.cell(cell)))
+  expect soaps.all(soap => max(soap.r, max(soap.g, soap.b)) - min(soap.r, min(soap.g, soap.b)) > 50)
+  expect tab.is_visible("Suds 7, solved") and not tab.is_visible("Foam 7, solved")
 }

@@ -7,7 +7,7 @@ import ./blower
 import ./board { Board, Refusal }
 import ./catalog { FoamNumber }
 import ./foam_id { FoamId }
-import ./fresh { Name }
+import ./fresh { FoamSize, Name, last_number }
 import ./fresh_progress { FreshProgress }
 import ./gesture { Gesture }
 import ./hints { Hint }
@@ -16,6 +16,7 @@ import ./moves { Tool }
 import ./neighbors
 import ./point { Point }
 import ./progress { Progress }
+import ./puzzle { Puzzle }
 import ./sound
 
 live saved = storage.slot("progress", Progress {}, on.outside_change: catch_up())
@@ -95,17 +96,26 @@ fn note_as_used() {
   }
 }
 
-fn known_recipe(foam: FoamId) -> Recipe? {
+pub fn known_recipe(foam: FoamId) -> Recipe? {
   match foam {
     :numbered(number) => catalog.recipe_for(number)
     :fresh(name) => @fresh_progress.recipe_for(name)
   }
 }
 
-fn saved_board() -> Board {
-  match @open_foam {
-    :numbered(number) => @progress.board_for(number, @level.puzzle)
-    :fresh(name) => @fresh_progress.board_for(name, @level.puzzle)
+pub fn board_for(foam: FoamId, puzzle: Puzzle) -> Board {
+  match foam {
+    :numbered(number) => @progress.board_for(number, puzzle)
+    :fresh(name) => @fresh_progress.board_for(name, puzzle)
+  }
+}
+
+fn saved_board() -> Board { board_for(@open_foam, @level.puzzle) }
+
+pub fn has_solved(foam: FoamId) -> Bool {
+  match foam {
+    :numbered(number) => @progress.solved.has(number)
+    :fresh(name) => @fresh_progress.is_solved(name)
   }
 }
 
@@ -117,6 +127,13 @@ pub fn open(chosen: FoamId) {
   if not @is_blowing { note_as_used() }
   router.replace(chosen.address())
   catch_up()
+}
+
+pub fn open_fresh(size: FoamSize) {
+  @saved_fresh.read_again()
+  name = @fresh_progress.unplayed_from(size, 1 + Random.below(last_number))
+    else panic("a browser has no room to save every foam of a size")
+  open(:fresh(name))
 }
 
 // Opening another foam stops this task and its worker, so an abandoned foam never arrives.

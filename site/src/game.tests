@@ -79,13 +79,14 @@ test "a solved foam can be started over, and stays among the solved" {
   expect player.tab.is_visible("Foam 1, solved")
 }
 
-test "the game ends once the last unsolved foam is solved" {
+test "the last unsolved foam leads on to a fresh Spindrift" {
   player = play(1)
   others = List.filled_by(foam_count - 1, i => "{i + 2}").join(",")
   player.tab.store(:local, "progress", `{"marks":[],"solved":[` + others + `]}`)
   player.solve()
   expect player.tab.has_text(css(".advice"), "That’s all 36 of them")
-  expect not player.tab.is_visible("Next foam")
+  player.tab.click("Next foam")
+  expect player.heading().starts_with("Fresh · Spindrift ")
 }
 
 test "progress that can't be read gives a fresh game" {

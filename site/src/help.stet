@@ -41,6 +41,15 @@ pub view Help(on.close) {
         " The right button, or Shift, gives whichever tool isn’t chosen."
       </li>
     </ul>
+    <h3>"Fresh foams"</h3>
+    <ul>
+      <li>
+        "Under "
+        <b>"Foams"</b>
+        ", the Fresh shelf makes as many fresh foams as you like, in four sizes."
+        " Each has one answer, and needs no guess."
+      </li>
+    </ul>
     <h3>"Keyboard"</h3>
     <shortcuts.Sheet commands={keys.commands}/>
   </Dialog>

@@ -1,8 +1,8 @@
 // Where things are in the window. The simulated browser has no layout, so these run in Chromium.
-import test_tabs { BoundingBox, BrowserTab, css }
+import test_tabs { BoundingBox, BrowserTab, css, wait }
 import ./board { Board, Mark }
 import ./grids { solved }
-import ./playing { play }
+import ./playing { play, play_fresh }
 
 with test_tabs
 
@@ -111,4 +111,51 @@ test "the network's count moves no button as it grows" {
   player.save(36, Board.marked(puzzle, List.filled(puzzle.walls.size, Mark.kept)))
   expect player.tab.has_text(css("#contacts"), " to a ?")
     and measure_windows(player.tab) == at_start
+}
+
+test "progress from before fresh foams is kept, and a phone shows the way on to a Spindrift" {
+  set_time_limit(180s)
+  player = play(36)
+  tab = player.tab
+  tab.resize(390, 664)
+  tab.set_reduced_motion(true)
+  answer = solved(player.level.puzzle)
+  walls = List.filled_by(answer.marks.size, wall => wall)
+  popped = walls.first_where(
+    wall => answer.is_inside_a_bubble(wall)
+      and answer.puzzle.is_numbered(answer.puzzle.walls[wall].a)
+  )
+  marks = walls.map(wall => if wall == popped { `"popped"` } else { `"faint"` })
+  earlier = List.filled_by(35, i => "{i + 1}").join(",")
+  tab.store(
+    :local,
+    "progress",
+    `{"marks":[[36,[` + marks.join(",") + `]]],"solved":[` + earlier + "]}",
+  )
+  tab.store(:local, "last-opened", "36")
+  tab.visit("/")
+  tab.click("Foams")
+  expect tab.is_visible("35 of 36 solved")
+  tab.click("Close")
+  expect player.saved_marks(:popped) == 1 and player.status() == "29 cells still need a number."
+  player.follow_hints()
+  expect_in_view(stage_boxes(tab) + [tab.bounding_box("Next foam")], 390, 664)
+  _ = measure_windows(tab)
+
+  tab.resize(390, 664)
+  tab.click("Next foam")
+  while_blowing = stage_boxes(tab)
+  wait(1s)
+  expect player.heading().starts_with("Fresh · Spindrift ") and tab.is_enabled("Hint")
+  expect stage_boxes(tab) == while_blowing
+  expect_in_view(while_blowing, 390, 664)
+}
+
+test "in every window, a fresh foam's stage is in view and stays put until Next foam" {
+  set_time_limit(180s)
+  player = play_fresh("spindrift-999999")
+  player.tab.set_reduced_motion(true)
+  at_start = measure_windows(player.tab)
+  player.follow_hints()
+  expect player.tab.is_visible("Next foam") and measure_windows(player.tab) == at_start
 }
