@@ -53,7 +53,7 @@ h1 {
 }
 
 .game > header [aria-pressed]:not(:hover) { background: none }
-.place { flex: 1; color: var(--quiet); font-size: 0.9rem }
+.place { flex: 1; color: var(--quiet); font-size: 0.9rem; line-height: 1.1 }
 
 /* It's centered in the window, since the panels beside it may be taller than that. */
 .stage {
@@ -78,6 +78,8 @@ h1 {
 #status { width: 100%; height: 3.75rem; align-content: center; line-height: 1.25; text-align: center; text-wrap: balance }
 #status .trouble { color: #ffa3a3 }
 #status .golden, .hint svg { color: #ffe08a }
+#status .link-to-copy { display: flex; align-items: center; gap: 0.5rem; max-width: 32rem; margin-inline: auto; font: inherit; white-space: nowrap }
+#status input { flex: 1; min-width: 0; min-height: 0; height: 2rem; font: inherit }
 
 .toolbar { display: flex; align-items: center; gap: 0.4rem }
 .toolbar button { min-height: 2.5rem; min-width: 2.5rem }
@@ -116,6 +118,7 @@ dialog h3 { margin: 0.5rem 0 0; color: var(--quiet); font-size: 0.85rem }
 .shelf button { display: block; padding: 0.4rem 0.55rem 0.1rem; border-radius: 0.9rem; font-size: 0.8rem }
 .shelf span { display: flex; justify-content: center; align-items: center; gap: 0.2rem }
 .fresh header { align-items: baseline; font-size: 0.85rem }
+.fresh .shelf { align-items: start }
 .fresh .shelf span { line-height: 1.2; text-align: center }
 .fresh .shelf svg { flex: none }
 .sizes { display: grid; grid-template-columns: repeat(4, minmax(0, 1fr)); gap: 0.4rem; margin-top: 0.4rem }

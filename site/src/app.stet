@@ -1,14 +1,17 @@
+import browser
 import icons { Icon }
 import site
 import widgets/shortcuts
 import widgets/tooltips { Tooltips }
 import ./advice { Advice }
+import ./copier { BrowserClipboard, Copier }
 import ./foam_view { FoamView }
 import ./gallery { Gallery }
 import ./game
 import ./help { Help }
 import ./hints
 import ./keys
+import ./links { News }
 import ./network_view { NetworkView }
 import ./sound
 import ./speaker { Speaker, WebAudio }
@@ -19,6 +22,7 @@ import ./toolbar { Toolbar }
 const config = site.Config { wasm: ["site/src/blower"] }
 
 with Speaker = WebAudio {}
+with Copier = BrowserClipboard {}
 
 // Nothing sounds except by way of `sound.play`, which heeds the switch.
 claim never uses speaker.start_tone except [Speaker.play]
@@ -60,6 +64,14 @@ view Masthead() {
     </button>
     <button
       class="ghost icon small"
+      aria-label="Copy link"
+      data-tip="Copy link"
+      on.click={links.copy_link(game.open_foam)}
+    >
+      <Icon name={icons.link}/>
+    </button>
+    <button
+      class="ghost icon small"
       aria-label="How to play"
       data-tip="How to play"
       on.click={@is_helping = true}
@@ -87,6 +99,9 @@ view StatusLine() {
         "Blowing a fresh foam…"
         if game.is_stalled { " It can’t start until there’s a connection." }
       </span>
+      if links.news is some(news) { " " <LinkMessage news={news}/> }
+    } else if links.news is some(news) {
+      <LinkMessage news={news}/>
     } else if game.refusal is some(refusal) {
       <span class="trouble">{status.explain(refusal)}</span>
     } else if game.hint is some(hint) {
@@ -97,4 +112,15 @@ view StatusLine() {
       </span>
     }
   </p>
+}
+
+view LinkMessage(news: News) {
+  match news {
+    :bad_link => <span>"That link doesn't name a foam."</span>
+    :copied => <span>"Link copied."</span>
+    :not_copied(link) => <label class="link-to-copy">
+      "Copy this link:"
+      <input readonly value={link} autofocus on.mount={element.select()}/>
+    </label>
+  }
 }

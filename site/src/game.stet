@@ -12,6 +12,7 @@ import ./fresh_progress { FreshProgress }
 import ./gesture { Gesture }
 import ./hints { Hint }
 import ./level { Level, Recipe }
+import ./links
 import ./moves { Tool }
 import ./neighbors
 import ./point { Point }
@@ -28,7 +29,7 @@ pub live fresh_progress = @saved_fresh.value
 live last_opened = storage.slot("last-opened", 1)
 live last_fresh = storage.slot("last-fresh", "")
 
-pub var open_foam = FoamId.from_query(router.query("fresh"), router.query("foam")) else last_used()
+pub var open_foam = links.linked_foam() else last_used()
 
 // This is none while a fresh foam is being made.
 var recipe = known_recipe(@open_foam)
@@ -123,6 +124,7 @@ pub fn open(chosen: FoamId) {
   @open_foam = chosen
   @recipe = known_recipe(chosen)
   @was_chosen = true
+  links.dismiss_news()
   point_at(none)
   if not @is_blowing { note_as_used() }
   router.replace(chosen.address())
@@ -216,6 +218,7 @@ pub fn drag_to(place: Point, pixel: F64) {
   moved.move_to(@level.foam, place, pixel)
   sound_pops(moved.board)
   @refusal = moved.refusal
+  if moved.board != @committed or moved.refusal is not none { links.dismiss_news() }
   @press = moved
 }
 
@@ -224,6 +227,7 @@ pub fn lift() {
   ended.lift(@level.foam)
   commit(ended.board)
   if not @is_solved { @refusal = ended.refusal }
+  if ended.refusal is not none { links.dismiss_news() }
 }
 
 pub fn cancel_press() {
@@ -254,6 +258,8 @@ pub fn start_over() { commit(Board(@level.puzzle)) }
 
 // Asking once gives a hint, and asking again makes its move.
 pub fn ask_for_hint() {
+  if @is_solved or @is_blowing { return }
+  links.dismiss_news()
   cancel_press()
   if @hint is some(given) {
     commit(hints.follow(@committed, given) catch _ { panic("a hint keeps the rules") })
@@ -289,6 +295,7 @@ fn after_change() {
 
   // The keys for Undo and Redo work even with nothing to undo, and that's no move.
   if @committed == saved_board() { return }
+  links.dismiss_news()
   board = @committed
   made_from = @recipe else panic("a foam that's being made has no walls to mark")
   match @open_foam {

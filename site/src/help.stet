@@ -49,6 +49,9 @@ pub view Help(on.close) {
         ", the Fresh shelf makes as many fresh foams as you like, in four sizes."
         " Each has one answer, and needs no guess."
       </li>
+      <li>
+        <b>"Copy link"</b> " gives the open foam’s address to send to a friend, without your marks."
+      </li>
     </ul>
     <h3>"Keyboard"</h3>
     <shortcuts.Sheet commands={keys.commands}/>

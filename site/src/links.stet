@@ -1,0 +1,31 @@
+// The link that the page was opened by, and the one that it copies.
+import browser
+import router
+import ./copier { Copier }
+import ./foam_id { FoamId }
+
+pub type News = bad_link | copied | not_copied(link: Text)
+
+// What the status line has to say about a link.
+pub var news: News? = if is_link_bad() { News.bad_link } else { none }
+
+pub fn linked_foam() -> FoamId? {
+  FoamId.from_query(router.query("fresh"), router.query("foam"))
+}
+
+fn is_link_bad() -> Bool {
+  linked_foam() is none and ["fresh", "foam"].any(key => router.query(key) is not none)
+}
+
+pub action copy_link(foam: FoamId) {
+  restart if running
+
+  link = "{window.origin}{window.location.pathname}{foam.address()}"
+  @news = if await Copier.copy_text(link) is :copied { :copied } else { :not_copied(link) }
+}
+
+// A browser that's slow to answer mustn't bring news of a foam that has since been left.
+pub fn dismiss_news() {
+  copy_link.stop()
+  @news = none
+}
