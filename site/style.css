@@ -74,6 +74,17 @@ h1 {
   -webkit-tap-highlight-color: transparent;
 }
 
+/* A bubble swells and shrinks where the foam will be. */
+#foam.blowing {
+  background: radial-gradient(closest-side, #8ccbff10 70%, #8ccbff70 97%, transparent) center / 22% 22% no-repeat;
+  cursor: progress;
+}
+
+@media (prefers-reduced-motion: no-preference) {
+  #foam.blowing { animation: swell 1.2s ease-in-out infinite alternate }
+  @keyframes swell { to { background-size: 34% 34% } }
+}
+
 /* It has room for its longest message, so that the buttons below never move under a finger. */
 #status { width: 100%; height: 3.75rem; align-content: center; line-height: 1.25; text-align: center; text-wrap: balance }
 #status .trouble { color: #ffa3a3 }

@@ -88,6 +88,7 @@ pub view FoamView() {
 
   <canvas
     id="foam"
+    class.blowing={game.is_blowing}
     role="img"
     aria-label="The foam"
     on.mount={ResizeObserver(_ => @width = element.client_width).observe(element)}
