@@ -24,6 +24,12 @@ pub fn FoamId.address(self) -> Href {
 
 // Reads an address's `fresh` and `foam`. If it has both, only `fresh` counts.
 pub fn FoamId.from_query(fresh_slug: Str?, foam_number: Str?) -> FoamId? {
+  // A link never opens a foam that it doesn't name.
+  claim if result is some(:fresh(name)) { fresh_slug == name.slug() }
+  claim if result is some(:numbered(number)) {
+    fresh_slug is none and foam_number?.to_int() == number
+  }
+
   if fresh_slug is some(slug) { return :fresh(try Name.from_slug(slug)) }
   :numbered(try FoamNumber.of(try foam_number?.to_int()))
 }
