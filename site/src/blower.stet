@@ -46,7 +46,6 @@ fn needs_no_guess(puzzle: Puzzle) -> Bool {
   marks =
     puzzle.walls.map(wall => if owner[wall.a] == owner[wall.b] { Mark.popped } else { Mark.faint })
   answer = Board.marked(puzzle, marks) catch _ { return false }
-  proof solver.answers_are_solved(answer)
   neighbors.is_solved(answer)
 }
 

@@ -109,16 +109,13 @@ fn way_out(board: Board, bubble: Int, allowed: [Int]) -> List<Int>? {
 
     rest = way_out(board, next, beyond) else continue
     prove every other in rest { not has_kept_wall(board, bubble, other) }
-    proof one_more_leads_out(board, bubble, rest)
     return [bubble] + rest
   }
 
   prove every chain: List<Int> { not runs_within(board, chain, bubble, allowed) } by {
     if runs_within(board, chain, bubble, allowed) {
-      prove beside.has(chain[1])
+      // Any way out could have started from the last of its bubbles that's beside this one.
       last = chain.find_last_where(other => beside.has(other)) else 0
-      prove last > 0 and exits.has(chain[last])
-      the_rest_leads_out(board, chain, last)
       prove runs_within(board, chain[last..], chain[last], beyond)
     }
   }
@@ -129,10 +126,4 @@ fn way_out(board: Board, bubble: Int, allowed: [Int]) -> List<Int>? {
 proof fn the_rest_leads_out(board: Board, chain: [Int], from: Int) {
   require is_way_out(board, chain), 0 <= from < chain.size
   claim is_way_out(board, chain[from..])
-}
-
-proof fn one_more_leads_out(board: Board, bubble: Int, chain: [Int]) {
-  require is_way_out(board, chain), share_a_wall(board.puzzle, board.bubble_of, bubble, chain[0])
-  require every other in chain { not has_kept_wall(board, bubble, other) }
-  claim is_way_out(board, [bubble] + chain)
 }
