@@ -74,15 +74,15 @@ h1 {
   -webkit-tap-highlight-color: transparent;
 }
 
-/* A bubble swells and shrinks where the foam will be. */
+/* A bubble shimmers where the foam will be. */
 #foam.blowing {
-  background: radial-gradient(closest-side, #8ccbff10 70%, #8ccbff70 97%, transparent) center / 22% 22% no-repeat;
+  background: radial-gradient(closest-side, #8ccbff10 70%, #8ccbff70 97%, transparent) center / 28% 28% no-repeat;
   cursor: progress;
 }
 
 @media (prefers-reduced-motion: no-preference) {
-  #foam.blowing { animation: swell 1.2s ease-in-out infinite alternate }
-  @keyframes swell { to { background-size: 34% 34% } }
+  #foam.blowing { animation: shimmer 0.9s ease-in-out infinite alternate }
+  @keyframes shimmer { to { opacity: 0.35 } }
 }
 
 /* It has room for its longest message, so that the buttons below never move under a finger. */
