@@ -30,6 +30,30 @@ export fn make(name: Name) -> Recipe {
   }
 }
 
+// The first foam from `start` on that has no number above 9, and whose name isn't to be avoided. It
+// passes over whole names, and not seeds, so that a name still stands for just one foam.
+export fn make_single_digit(start: Name, avoided: [Name]) -> (Name, Recipe) {
+  claim every number in Level(result.1).puzzle.numbers {
+    if number is some(it) { it <= 9 }
+  }
+
+  claim has_one_answer(Level(result.1).puzzle)
+  claim result.1 == make(result.0)
+  claim result.0.size == start.size and not avoided.has(result.0)
+
+  var name = start
+  loop {
+    if not avoided.has(name) {
+      recipe = make(name)
+      if Level(recipe).puzzle.numbers.all(number => number is none | some(0..=9)) {
+        return (name, recipe)
+      }
+    }
+
+    name = Name { ..name, number: name.number % last_number + 1 }
+  }
+}
+
 spec fn has_one_answer(puzzle: Puzzle) -> Bool {
   any answer: Board {
     is_answer(puzzle, answer) and every other: Board {

@@ -1,6 +1,6 @@
 import crc
 import ./exhaustive { is_solution }
-import ./fresh { FoamSize }
+import ./fresh { FoamSize, FreshNumber }
 import ./grids
 import ./puzzle { Wall }
 import ./samples { fresh_samples }
@@ -34,6 +34,20 @@ test "the first names of each size give sound foams, which are all different and
 
   expect Set.of(puzzles.map(fingerprint)).size == count
   expect crc.crc32(0, puzzles.map(fingerprint).join(",")).hex(8) == checksum
+}
+
+// Froth 5 has a 10, and Spindrifts 999999, 1 and 2 have an 11, a 14 and a 13. Spindrift 3 has a 9.
+test "the search for single digits stops at the first such name that isn't avoided" {
+  set_time_limit(120s)
+  (size, start, avoided, found) = each<(FoamSize, FreshNumber, List<FreshNumber>, FreshNumber)>(
+    (FoamSize.suds, 7, [], 7),
+    (FoamSize.suds, 999999, [999999, 1, 3], 2),
+    (FoamSize.froth, 5, [], 6),
+    (FoamSize.spindrift, 999999, [], 3),
+  )
+  names = avoided.map(number => Name { size, number })
+  name = Name { size, number: found }
+  expect make_single_digit(Name { size, number: start }, names) == (name, make(name))
 }
 
 test "a layout with a cell that's too thin to tap is passed over" {
