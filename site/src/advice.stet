@@ -46,7 +46,7 @@ const tips: List<(Text, Text)> = [
 fn advice_for(foam: FoamId) -> (Text, Text) {
   match foam {
     :numbered(number) => lessons.get(number - 1) else tips[(number - 1) % tips.size]
-    :fresh(name) => tips[name.number % tips.size]
+    :fresh(name) | :single_digit_from(name) => tips[name.number % tips.size]
   }
 }
 
@@ -72,7 +72,7 @@ view Congratulations() {
       <p>"That’s all {foam_count} of them. Next comes a fresh one."</p>
       <NextFoam on.choose={game.open_fresh(:spindrift)}/>
     }
-    :fresh(name) => {
+    :fresh(name) | :single_digit_from(name) => {
       <p>"That’s {game.fresh_progress.solved_count()} fresh solved."</p>
       <NextFoam on.choose={game.open_fresh(name.size)}/>
     }

@@ -66,6 +66,7 @@ view Thumbnail(foam: FoamId, turn: Int, on.choose) {
   (label, caption) = match foam {
     :numbered(number) => ("Foam {number}", "{number}")
     :fresh(name) => (name.title(), name.title())
+    :single_digit_from(_) => panic("a foam is found before it's played")
   }
 
   <button

@@ -94,6 +94,7 @@ fn note_as_used() {
       @last_fresh.set("")
     }
     :fresh(name) => @last_fresh.set(name.slug())
+    :single_digit_from(_) => panic("a foam is found before it's used")
   }
 }
 
@@ -101,6 +102,7 @@ pub fn known_recipe(foam: FoamId) -> Recipe? {
   match foam {
     :numbered(number) => catalog.recipe_for(number)
     :fresh(name) => @fresh_progress.recipe_for(name)
+    :single_digit_from(_) => none
   }
 }
 
@@ -108,6 +110,7 @@ pub fn board_for(foam: FoamId, puzzle: Puzzle) -> Board {
   match foam {
     :numbered(number) => @progress.board_for(number, puzzle)
     :fresh(name) => @fresh_progress.board_for(name, puzzle)
+    :single_digit_from(_) => Board(puzzle)
   }
 }
 
@@ -117,6 +120,7 @@ pub fn has_solved(foam: FoamId) -> Bool {
   match foam {
     :numbered(number) => @progress.solved.has(number)
     :fresh(name) => @fresh_progress.is_solved(name)
+    :single_digit_from(_) => false
   }
 }
 
@@ -143,10 +147,14 @@ task blow {
   run while @is_blowing
   restart on @open_foam
 
-  :fresh(name) = @open_foam else panic("only a fresh foam has to be made")
   @is_stalled = false
   loop {
-    if await worker.run(() => blower.make(name)) is some(made) {
+    if await make_in_worker(@open_foam) is some((name, made)) {
+      if @open_foam is :single_digit_from(_) {
+        @open_foam = :fresh(name)
+        router.replace(@open_foam.address())
+      }
+
       @recipe = made
       if @was_chosen { note_as_used() }
       catch_up()
@@ -155,6 +163,18 @@ task blow {
 
     @is_stalled = true
     await sleep(3s)
+  }
+}
+
+fn make_in_worker(foam: FoamId) -> (Name, Recipe)? {
+  match foam {
+    :numbered(_) => panic("only a fresh foam has to be made")
+    :fresh(name) => await worker.run(() => (name, blower.make(name)))
+    :single_digit_from(start) => {
+      // A link has to lead to the same foam again, even after a move has been made in it.
+      avoided: List<Name> = if @was_chosen { @fresh_progress.played.keys() } else { [] }
+      await worker.run(() => blower.make_single_digit(start, avoided))
+    }
   }
 }
 
@@ -301,6 +321,7 @@ fn after_change() {
   match @open_foam {
     :numbered(number) => @saved.change(it => it.note(number, board))
     :fresh(name) => @saved_fresh.change(it => it.note(name, made_from, board))
+    :single_digit_from(_) => panic("a foam is found before it's played")
   }
 
   note_as_used()

@@ -10,11 +10,12 @@ pub type News = bad_link | copied | not_copied(link: Text)
 pub var news: News? = if is_link_bad() { News.bad_link } else { none }
 
 pub fn linked_foam() -> FoamId? {
-  FoamId.from_query(router.query("fresh"), router.query("foam"))
+  FoamId.from_query(router.query("fresh"), router.query("foam"), router.query("single-digits-from"))
 }
 
 fn is_link_bad() -> Bool {
-  linked_foam() is none and ["fresh", "foam"].any(key => router.query(key) is not none)
+  linked_foam() is none
+    and ["fresh", "foam", "single-digits-from"].any(key => router.query(key) is not none)
 }
 
 pub action copy_link(foam: FoamId) {

@@ -1,4 +1,4 @@
-import test_tabs { css, wait }
+import test_tabs { css, open_tab, wait }
 import ./playing { Player, play, play_fresh }
 
 with test_tabs
@@ -20,6 +20,8 @@ test "a bad link opens the foam last used, and says so" {
     "foam=37",
     "foam=",
     "foam=3&fresh=x",
+    "single-digits-from=lather-0",
+    "single-digits-from=suds-7&foam=37",
   ]
   for query in queries {
     player.tab.visit("/?{query}")
@@ -58,6 +60,43 @@ test "Copy link copies the open foam's full address, with no marks and no other 
   tab.visit("/")
   tab.click("Copy link")
   expect player.status() == "Link copied." and copied_query(player) == "foam=12"
+}
+
+// Froth 5 has a 10, and Froth 6 has 21 blank cells and nothing above 7.
+test "a link that's copied during a search for single digits leads to the foam that was found" {
+  set_time_limit(120s)
+  player = play(1)
+  tab = player.tab
+  tab.visit("/?single-digits-from=froth-5")
+  tab.click("Copy link")
+  expect player.heading() == "Fresh · Froth"
+  expect player.status() == "Blowing a fresh foam… Link copied."
+  link = "/?{copied_query(player)}"
+  wait(1s)
+  expect player.heading() == "Fresh · Froth 6" and tab.address() == "/?fresh=froth-6"
+  expect player.status() == "Link copied." and tab.stored_keys(:local) == []
+  tab.click("Copy link")
+  expect copied_query(player) == "fresh=froth-6"
+
+  for key in ["h", "h"] { tab.press(key) }
+  tab.visit(link)
+  wait(1s)
+  expect player.heading() == "Fresh · Froth 6"
+    and player.status() == "20 cells still need a number."
+  expect tab.is_enabled("Start over")
+}
+
+test "finding a foam moves neither the focus nor the page, and leaves a dialog open" {
+  tab = open_tab("/?single-digits-from=suds-7")
+  tab.resize(360, 550)
+  tab.scroll_by(css("html"), 0.0, 100.0)
+  is_helping = each(false, true)
+  if is_helping { tab.click("How to play") } else { tab.focus("Keep") }
+  buttons = tab.bounding_boxes(css("button"))
+  expect tab.address() == "/?single-digits-from=suds-7"
+  wait(1s)
+  expect tab.address() == "/?fresh=suds-7" and tab.bounding_boxes(css("button")) == buttons
+  expect tab.is_focused(if is_helping { "Close" } else { "Keep" })
 }
 
 test "a message about a link stays until the next move, hint or change of foam" {
