@@ -53,7 +53,9 @@ h1 {
 }
 
 .game > header [aria-pressed]:not(:hover) { background: none }
-.place { flex: 1; color: var(--quiet); font-size: 0.9rem; line-height: 1.1 }
+
+/* Its second line takes no more room, so the stage stays put when a foam that's found gets its number. */
+.place { flex: 1; margin-block: -0.2rem; color: var(--quiet); font-size: 0.9rem; line-height: 1.1 }
 
 /* It's centered in the window, since the panels beside it may be taller than that. */
 .stage {
@@ -129,6 +131,7 @@ dialog h3 { margin: 0.5rem 0 0; color: var(--quiet); font-size: 0.85rem }
 .shelf button { display: block; padding: 0.4rem 0.55rem 0.1rem; border-radius: 0.9rem; font-size: 0.8rem }
 .shelf span { display: flex; justify-content: center; align-items: center; gap: 0.2rem }
 .fresh header { align-items: baseline; font-size: 0.85rem }
+.fresh label { width: fit-content; padding-block: 0.6rem 0.4rem }
 .fresh .shelf { align-items: start }
 .fresh .shelf span { line-height: 1.2; text-align: center }
 .fresh .shelf svg { flex: none }

@@ -5,6 +5,7 @@ import widgets/shortcuts
 import widgets/tooltips { Tooltips }
 import ./advice { Advice }
 import ./copier { BrowserClipboard, Copier }
+import ./dice { Dice, FairDice }
 import ./foam_view { FoamView }
 import ./gallery { Gallery }
 import ./game
@@ -23,6 +24,7 @@ const config = site.Config { wasm: ["site/src/blower"] }
 
 with Speaker = WebAudio {}
 with Copier = BrowserClipboard {}
+with Dice = FairDice {}
 
 // Nothing sounds except by way of `sound.play`, which heeds the switch.
 claim never uses speaker.start_tone except [Speaker.play]

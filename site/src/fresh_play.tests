@@ -2,7 +2,7 @@
 // being made isn't ready.
 import test_tabs { css, open_tab, wait }
 import ./blower
-import ./fresh { FoamSize, Name }
+import ./fresh { FoamSize }
 import ./level { Level }
 import ./playing { Player, play, play_fresh }
 import ./samples { fresh_level }
@@ -131,12 +131,8 @@ test "a fresh foam is counted once, apart from the 36, and leads on to another o
   tab.click("Next foam")
   expect player.status() == blowing and tab.is_disabled("Undo")
   wait(1s)
-  expect name_in_address(player) is some(name) and name.size == :lather and name.number != 4821
+  expect player.name_in_address() is some(name) and name.size == :lather and name.number != 4821
   expect player.status().ends_with("cells still need a number.")
-}
-
-fn name_in_address(player: Player) -> Name? {
-  Name.from_slug(try player.tab.address().strip_prefix("/?fresh="))
 }
 
 test "each Fresh button opens a foam of its size, which is then the one to come back to" {
@@ -144,7 +140,7 @@ test "each Fresh button opens a foam of its size, which is then the one to come 
   size = each(FoamSize.all)
   player = play(1)
   for step in ["Foams", "Fresh {size.title}"] { player.tab.click(step) }
-  name = name_in_address(player) else panic("the address names the foam")
+  name = player.name_in_address() else panic("the address names the foam")
   expect name.size == size and player.heading() == "Fresh · {size.title} {name.number}"
   wait(1s)
   player.tab.visit("/")
@@ -178,7 +174,7 @@ test "choosing one fresh foam while another is being made gives the second" {
   for step in ["Foams", "Fresh Spindrift", "Foams", "Fresh Suds"] { player.tab.click(step) }
   wait(10s)
   for key in ["up", "k"] { player.tab.press(key) }
-  name = name_in_address(player) else panic("the address names the foam")
+  name = player.name_in_address() else panic("the address names the foam")
   expect name.size == :suds and player.saved_fresh().recipe_for(name) == blower.make(name)
 }
 

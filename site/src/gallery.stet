@@ -52,6 +52,14 @@ view FreshShelf(on.choose) {
         </button>
       }
     </div>
+    <label>
+      <input
+        type="checkbox"
+        checked={game.wants_single_digits}
+        on.change={game.want_single_digits(checked)}
+      />
+      "Single digits only"
+    </label>
     <div class="shelf">
       for i, name in game.fresh_progress.recent key name.slug() {
         <Thumbnail foam={:fresh(name)} turn={i} on.choose={on.choose()}/>

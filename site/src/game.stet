@@ -6,6 +6,7 @@ import extra/undo { History }
 import ./blower
 import ./board { Board, Refusal }
 import ./catalog { FoamNumber }
+import ./dice { Dice }
 import ./foam_id { FoamId }
 import ./fresh { FoamSize, Name, last_number }
 import ./fresh_progress { FreshProgress }
@@ -28,6 +29,9 @@ pub live fresh_progress = @saved_fresh.value
 // The foam last used is the fresh one that `last_fresh` names, if it isn't empty.
 live last_opened = storage.slot("last-opened", 1)
 live last_fresh = storage.slot("last-fresh", "")
+
+live single_digits = storage.slot("single-digits", false)
+pub live wants_single_digits = @single_digits.value
 
 pub var open_foam = links.linked_foam() else last_used()
 
@@ -135,11 +139,13 @@ pub fn open(chosen: FoamId) {
   catch_up()
 }
 
+pub fn want_single_digits(is_wanted: Bool) { @single_digits.set(is_wanted) }
+
 pub fn open_fresh(size: FoamSize) {
   @saved_fresh.read_again()
-  name = @fresh_progress.unplayed_from(size, 1 + Random.below(last_number))
+  name = @fresh_progress.unplayed_from(size, Dice.roll(last_number))
     else panic("a browser has no room to save every foam of a size")
-  open(:fresh(name))
+  open(if @wants_single_digits { :single_digit_from(name) } else { :fresh(name) })
 }
 
 // Opening another foam stops this task and its worker, so an abandoned foam never arrives.

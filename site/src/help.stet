@@ -50,6 +50,11 @@ pub view Help(on.close) {
         " Each has one answer, and needs no guess."
       </li>
       <li>
+        "Tick "
+        <b>"Single digits only"</b>
+        " there for fresh foams with no number above 9, whose dots are easier to count on a phone."
+      </li>
+      <li>
         <b>"Copy link"</b> " gives the open foam’s address to send to a friend, without your marks."
       </li>
     </ul>

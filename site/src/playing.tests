@@ -4,6 +4,7 @@ import test_tabs { BrowserTab, TestColor, css, open_tab, wait }
 import ./board { Board, Mark }
 import ./catalog { FoamNumber }
 import ./cursor { Heading }
+import ./fresh { Name }
 import ./fresh_progress { FreshProgress }
 import ./grids { wall_between }
 import ./level { Level }
@@ -99,6 +100,10 @@ pub fn Player.swipe(self, place: Point, pixels: Point) {
 pub fn Player.status(self) -> Text { @tab.texts(css("#status"))[0] }
 
 pub fn Player.heading(self) -> Text { @tab.texts(css(".place"))[0] }
+
+pub fn Player.name_in_address(self) -> Name? {
+  Name.from_slug(try @tab.address().strip_prefix("/?fresh="))
+}
 
 // How many walls have this mark in what the browser has saved.
 pub fn Player.saved_marks(self, mark: Mark) -> Int {
