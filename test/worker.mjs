@@ -23,6 +23,16 @@ await withPage(process.env.SITE, async page => {
   const saved = await page.run(`localStorage["fresh-progress"]`)
   assert.ok(saved.includes(`{"seed":1999999,"numbers":".5..b..261..5..454...2.4....3..2...2..7424.23..5324."}`), saved)
 
+  // A search for single digits passes over that foam's 11, and goes round to Spindrift 1 and on.
+  await page.visit("?single-digits-from=spindrift-999999")
+  await page.untilStatus(/still need/)
+  assert.equal(await page.run("location.search"), "?fresh=spindrift-3")
+
+  // The button also gives the worker the names that have been played.
+  await page.toggleSingleDigits()
+  await page.openFresh("Spindrift")
+  assert.ok(Math.max(...await page.numbers()) <= 9)
+
   // This one takes seconds. Meanwhile the gallery opens, and choosing a foam abandons it.
   await page.visit("?fresh=froth-1")
   await page.click("Foams")

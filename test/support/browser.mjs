@@ -66,6 +66,20 @@ export async function withPage(site, use) {
       await send("Page.navigate", { url: `http://127.0.0.1:${server.address().port}/${query}` }, sessionId)
       await page.untilStatus(/./)
     }
+    page.numbers = () => page.run(`[...document.querySelectorAll(".network li")]
+      .map(line => Number(line.textContent.split(" ")[1]))`)
+    page.toggleSingleDigits = async () => {
+      await page.click("Foams")
+      await page.run(`document.querySelector(".fresh label").click()`)
+      await page.click("Close")
+    }
+    page.openFresh = async size => {
+      const heading = () => page.run(`document.querySelector(".place").textContent`)
+      const before = await heading()
+      for (const step of ["Foams", `Fresh ${size}`]) await page.click(step)
+      if (await heading() == before) throw Error(`The heading stayed at "${before}"`)
+      await page.untilStatus(/still need/)
+    }
     await use(page)
   } finally {
     send("Browser.close").catch(() => {})
