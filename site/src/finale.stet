@@ -32,18 +32,27 @@ pub fn draw(pen: Pen, level: Level, film: Film, seconds: F64) {
 }
 
 pub fn draw_bubbles(pen: Pen, level: Level, film: Film, seconds: F64) {
+  soaps = soaps_at(level, film, seconds)
+  for skin in film.skins {
+    soap.draw_bubble(pen, film.outlines(skin), soaps[skin.bubble], level.grain())
+  }
+}
+
+// How each bubble looks, this long into the finale.
+pub fn soaps_at(level: Level, film: Film, seconds: F64) -> Map<Int, Soap> {
   // The colors start as they were in play, and come alive over the first two seconds.
   liveliness = min(seconds / 2.0, 1.0)
+  var soaps = Map<Int, Soap>()
   for i, skin in film.skins {
     phase = F64(i) * 2.4
     drifting_hue = 255.0 + 85.0 * (phase + seconds * 0.4).sin()
-    shimmer = Soap {
+    soaps[skin.bubble] = Soap {
       hue: level.hues[skin.bubble] * (1.0 - liveliness) + drifting_hue * liveliness,
       fullness: liveliness,
       sheen: 18.0 + 52.0 * liveliness,
       angle: 0.9 + seconds * 0.5 * phase.cos(),
     }
-
-    soap.draw_bubble(pen, film.outlines(skin), shimmer, level.grain())
   }
+
+  soaps
 }

@@ -8,10 +8,15 @@ import ./highlights
 import ./paint
 import ./point { Point }
 import ./rounding { Rounding, steps_to_settle }
+import ./soap { Soap }
 import ./spray { Spray }
 
 const main_button = 0
 const other_button = 2
+
+// The bubbles as the finale last drew them, so that the network can keep in step.
+var drawn_soaps = Map<Int, Soap>()
+pub live finale_soaps = if game.is_solved { @drawn_soaps } else { Map<Int, Soap>() }
 
 fn fresh_pen() -> paint.Pen? { paint.fresh_pen(document.element("canvas#foam")) }
 
@@ -53,6 +58,7 @@ pub view FoamView() {
     run while game.is_solved
     restart on game.shown
 
+    @drawn_soaps.clear()
     var rounding = Rounding(Film(game.level.foam, game.shown.bubble_of))
     start = await Window.next_frame()
     loop {
@@ -60,6 +66,7 @@ pub view FoamView() {
       seconds = if prefers_stillness() { settling_seconds } else { elapsed }
       rounding.advance_to((seconds / settling_seconds * F64(steps_to_settle)).to_int_clamped())
       finale.draw(fresh_pen() else return, game.level, rounding.film, seconds)
+      @drawn_soaps = finale.soaps_at(game.level, rounding.film, seconds)
       drawn_width = @width
       if prefers_stillness() { await until @width != drawn_width }
     }

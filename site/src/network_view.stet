@@ -3,10 +3,11 @@ import browser
 import math { tau }
 import ./board { Board }
 import ./foam_picture { soap_of }
+import ./foam_view
 import ./game
-import ./level { Level }
 import ./network { Link, Network, Node }
 import ./paint { Pen, tint }
+import ./soap { Soap }
 
 pub view NetworkView() {
   var width = 0
@@ -19,11 +20,12 @@ pub view NetworkView() {
   live to_blanks = @network.links.size - @made
 
   task draw {
-    restart on @network, game.spotlit, @width
+    restart on @network, game.spotlit, foam_view.finale_soaps, @width
 
     await next_draw()
     pen = paint.fresh_pen(document.element("canvas#network")) else return
-    draw_network(pen, game.level, game.shown, @network, game.spotlit)
+    soaps = Map.of(@network.nodes, node => (node.bubble, soap_showing(node.bubble)))
+    draw_network(pen, soaps, game.shown, @network, game.spotlit)
   }
 
   <section class="network panel" aria-label="Contacts">
@@ -51,7 +53,12 @@ pub view NetworkView() {
   </section>
 }
 
-fn draw_network(pen: Pen, level: Level, board: Board, network: Network, spotlit: [Int]) {
+// Until the finale has drawn a bubble, it has its color of play.
+fn soap_showing(bubble: Int) -> Soap {
+  foam_view.finale_soaps.get(bubble) else soap_of(game.level, game.shown, bubble)
+}
+
+fn draw_network(pen: Pen, soaps: Map<Int, Soap>, board: Board, network: Network, spotlit: [Int]) {
   // Every numbered node shows its number, whichever are picked out.
   claim every node in network.nodes {
     if board.puzzle.numbers.get(node.bubble) is some(some(number)) {
@@ -62,7 +69,7 @@ fn draw_network(pen: Pen, level: Level, board: Board, network: Network, spotlit:
   for link in network.links {
     is_lit = spotlit.is_empty() or spotlit.has(link.from) or spotlit.has(link.to)
     pen.global_alpha = if is_lit { 1.0 } else { 0.25 }
-    draw_link(pen, level, board, network, link)
+    draw_link(pen, soaps, network, link)
   }
 
   pen.global_alpha = 1
@@ -71,14 +78,16 @@ fn draw_network(pen: Pen, level: Level, board: Board, network: Network, spotlit:
     paint.fill(pen, "rgb(255 255 255 / 0.22)")
   }
 
-  for node in network.nodes { draw_node(pen, level, board, node, network.node_radius) }
+  for node in network.nodes {
+    draw_node(pen, soaps[node.bubble], board, node, network.node_radius)
+  }
 }
 
-fn draw_link(pen: Pen, level: Level, board: Board, network: Network, link: Link) {
+fn draw_link(pen: Pen, soaps: Map<Int, Soap>, network: Network, link: Link) {
   (from, to) = (network.place_of(link.from), network.place_of(link.to))
   blend = pen.create_linear_gradient(from.x, from.y, to.x, to.y)
   for stop, bubble in [link.from, link.to] {
-    soap = soap_of(level, board, bubble)
+    soap = soaps[bubble]
     blend.add_color_stop(stop, tint(0.75, soap.chroma, soap.hue))
   }
 
@@ -91,7 +100,7 @@ fn draw_link(pen: Pen, level: Level, board: Board, network: Network, link: Link)
 }
 
 // A node's rim fills as its neighbors are settled, and it turns solid when it has them all.
-fn draw_node(pen: Pen, level: Level, board: Board, node: Node, radius: F64) {
+fn draw_node(pen: Pen, soap: Soap, board: Board, node: Node, radius: F64) {
   // A node shows its bubble's own number, and never its count.
   claim before paint.write(_, text, center, _, _) {
     identical(center, node.place)
@@ -102,7 +111,6 @@ fn draw_node(pen: Pen, level: Level, board: Board, node: Node, radius: F64) {
       }
   }
 
-  soap = soap_of(level, board, node.bubble)
   bright = tint(0.8, soap.chroma, soap.hue)
   number = board.puzzle.numbers[node.bubble]
   share = number.map(wanted => F64(node.sure_count) / F64(wanted)) else 0.0

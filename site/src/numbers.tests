@@ -40,7 +40,7 @@ fn shown(player: Player, canvas: Str, places: [(Int, Point)], height: F64) -> Li
     .sorted()
 }
 
-fn shown_in_network(player: Player, board: Board) -> List<Int> {
+pub fn shown_in_network(player: Player, board: Board) -> List<Int> {
   network = Network(player.level.foam, board)
   places = network.nodes.map(node => (node.bubble, node.place))
   shown(player, "#network", places, network.node_radius * 1.15)

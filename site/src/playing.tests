@@ -111,6 +111,11 @@ pub fn Player.saved_marks(self, mark: Mark) -> Int {
   progress.marks.values().sum(marks => marks.count(it => it == mark))
 }
 
+pub fn Player.saved_board(self, number: FoamNumber) -> Board {
+  saved = @tab.stored(:local, "progress") else panic("a move has been made")
+  json.decode<Progress>(saved).board_for(number, @level.puzzle)
+}
+
 pub fn Player.saved_fresh(self) -> FreshProgress {
   json.decode<FreshProgress>(@tab.stored(:local, "fresh-progress") else return FreshProgress {})
 }
