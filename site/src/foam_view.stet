@@ -14,7 +14,7 @@ import ./spray { Spray }
 const main_button = 0
 const other_button = 2
 
-// The bubbles as the finale last drew them, so that the network can keep in step.
+// The bubbles as the finale is drawing them, so that the network can keep in step.
 var drawn_soaps = Map<Int, Soap>()
 pub live finale_soaps = if game.is_solved { @drawn_soaps } else { Map<Int, Soap>() }
 
@@ -66,7 +66,9 @@ pub view FoamView() {
       seconds = if prefers_stillness() { settling_seconds } else { elapsed }
       rounding.advance_to((seconds / settling_seconds * F64(steps_to_settle)).to_int_clamped())
       finale.draw(fresh_pen() else return, game.level, rounding.film, seconds)
-      @drawn_soaps = finale.soaps_at(game.level, rounding.film, seconds)
+
+      // Colors drift slowly, so the network is spared all but ten frames a second.
+      @drawn_soaps = finale.soaps_at(game.level, rounding.film, (seconds * 10.0).round() / 10.0)
       drawn_width = @width
       if prefers_stillness() { await until @width != drawn_width }
     }
