@@ -147,15 +147,12 @@ test "a whole drag is one step to undo, and so is starting over" {
   expect player.status() == "1 cell still needs a number."
 }
 
-test "an interrupted touch changes nothing, and a second finger is ignored" {
+test "an interrupted touch changes nothing" {
   player = play(1)
   (tab, foam) = (player.tab, css("#foam"))
-  (from, to, stray) =
-    (player.pixel(player.cell(4)), player.pixel(player.cell(5)), player.pixel(player.wall(4, 6)))
+  (from, to) = (player.pixel(player.cell(4)), player.pixel(player.cell(5)))
   tab.finger_down(foam, from.x, from.y)
   tab.finger_move(foam, to.x, to.y)
-  tab.finger_down(foam, stray.x, stray.y, finger: 2)
-  tab.finger_up(finger: 2)
   expect player.status() == "2 cells still need a number."
   tab.cancel_touch()
   expect player.status() == "3 cells still need a number." and tab.is_disabled("Undo")

@@ -66,6 +66,16 @@ pub fn Player.drag(self, cells: [Int]) {
   @tab.pointer_up()
 }
 
+pub fn Player.finger_down(self, place: Point, finger: Int = 1) {
+  pixel = @pixel(place)
+  @tab.finger_down(css("#foam"), pixel.x, pixel.y, finger: finger)
+}
+
+pub fn Player.finger_move(self, place: Point, finger: Int = 1) {
+  pixel = @pixel(place)
+  @tab.finger_move(css("#foam"), pixel.x, pixel.y, finger: finger)
+}
+
 // Takes the cursor to the wall between two cells by the arrow keys. It mustn't be on a wall yet.
 pub fn Player.arrow_to(self, a: Int, b: Int) {
   goal = wall_between(@level.puzzle, a, b)

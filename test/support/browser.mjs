@@ -46,6 +46,7 @@ export async function withPage(site, use) {
   try {
     const { targetId } = await send("Target.createTarget", { url: "about:blank" })
     const { sessionId } = await send("Target.attachToTarget", { targetId, flatten: true })
+    page.send = (method, params) => send(method, params, sessionId)
     page.run = async expression => {
       const options = { expression, awaitPromise: true, returnByValue: true }
       const { result, exceptionDetails } = await send("Runtime.evaluate", options, sessionId)
@@ -66,6 +67,18 @@ export async function withPage(site, use) {
       await send("Page.navigate", { url: `http://127.0.0.1:${server.address().port}/${query}` }, sessionId)
       await page.untilStatus(/./)
     }
+    page.resize = async (width, height, { isPhone = false } = {}) => {
+      await page.send("Emulation.setDeviceMetricsOverride", { width, height, deviceScaleFactor: 1, mobile: isPhone })
+      await page.send("Emulation.setTouchEmulationEnabled", { enabled: isPhone, maxTouchPoints: 5 })
+    }
+    // Where a place in the foam's own units is on the screen, even if the page is zoomed in.
+    page.onFoam = (x, y) => page.run(`{
+      const box = document.querySelector("#foam").getBoundingClientRect(), view = visualViewport;
+      ({
+        x: (box.x + box.width * (0.5 + ${x} / 2.08) - view.offsetLeft) * view.scale,
+        y: (box.y + box.height * (0.5 + ${y} / 2.08) - view.offsetTop) * view.scale,
+      })
+    }`)
     page.numbers = () => page.run(`[...document.querySelectorAll(".network li")]
       .map(line => Number(line.textContent.split(" ")[1]))`)
     page.toggleSingleDigits = async () => {

@@ -1,0 +1,62 @@
+// More than one finger on the foam. test/pinch.mjs checks that the page zooms.
+import test_tabs { css }
+import ./catalog { foam_count }
+import ./playing { Player, play }
+import ./point { Point }
+
+with test_tabs
+
+test "a pinch makes no move in any foam, with either tool" {
+  set_time_limit(180s)
+  player = play(each(1..=foam_count))
+  (tab, foam) = (player.tab, css("#foam"))
+  tab.resize(390, 780)
+  (middle, unmarked) = (player.pixel(Point {}), player.status())
+  for tool in ["Pop", "Keep"] {
+    tab.click(tool)
+    tab.finger_down(foam, middle.x - 20.0, middle.y)
+    tab.finger_down(foam, middle.x + 20.0, middle.y, finger: 2)
+    tab.finger_move(foam, middle.x - 100.0, middle.y)
+    tab.finger_move(foam, middle.x + 100.0, middle.y, finger: 2)
+    for finger in 1..=2 { tab.finger_up(finger: finger) }
+    expect player.status() == unmarked and tab.is_disabled("Undo")
+    expect tab.stored(:local, "progress") is none
+  }
+}
+
+fn hold_from_the_3(player: Player) {
+  player.finger_down(player.cell(4))
+  player.finger_move(player.cell(5))
+  expect player.status() == "2 cells still need a number."
+}
+
+test "a second finger drops the first one's drag, and a new drag works once both have lifted" {
+  player = play(1)
+  hold_from_the_3(player)
+  player.finger_down(player.wall(4, 6), finger: 2)
+  expect player.status() == "3 cells still need a number."
+  player.tab.finger_up(finger: 2)
+  for cell in [4, 2] { player.finger_move(player.cell(cell)) }
+  player.tab.finger_up()
+  expect player.status() == "3 cells still need a number." and player.tab.is_disabled("Undo")
+  hold_from_the_3(player)
+  player.tab.finger_up()
+  expect player.status() == "2 cells still need a number." and player.saved_marks(:popped) == 1
+}
+
+test "a finger that only touches the page beside the foam leaves a drag alone" {
+  player = play(1)
+  hold_from_the_3(player)
+  player.tab.finger_down(css(".advice"), 20.0, 20.0, finger: 2)
+  for finger in [2, 1] { player.tab.finger_up(finger: finger) }
+  expect player.saved_marks(:popped) == 1
+}
+
+test "a stray finger leaves the mouse's drag alone" {
+  player = play(1)
+  player.hold([4, 5])
+  player.finger_down(player.wall(4, 6))
+  player.tab.finger_up()
+  player.tab.pointer_up()
+  expect player.status() == "2 cells still need a number." and player.saved_marks(:popped) == 1
+}
