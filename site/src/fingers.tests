@@ -1,4 +1,5 @@
 // More than one finger on the foam. test/pinch.mjs checks that the page zooms.
+import random { Rng }
 import test_tabs { css }
 import ./catalog { foam_count }
 import ./playing { Player, play }
@@ -59,4 +60,61 @@ test "a stray finger leaves the mouse's drag alone" {
   player.tab.finger_up()
   player.tab.pointer_up()
   expect player.status() == "2 cells still need a number." and player.saved_marks(:popped) == 1
+}
+
+fn anywhere(edit rng: Rng) -> Point { Point { x: rng.float() - 0.5, y: rng.float() - 0.5 } }
+
+// Fingers land, slide and lift in any order, until none is left on the foam.
+fn fumble(player: Player, take down: List<Int>, edit rng: Rng) {
+  while not down.is_empty() {
+    finger = rng.between(1, 3)
+    if not down.has(finger) {
+      if rng.chance(0.5) { continue }
+      player.finger_down(anywhere(edit rng), finger: finger)
+      down.push(finger)
+    } else if rng.chance(0.3) {
+      player.finger_move(anywhere(edit rng), finger: finger)
+    } else {
+      player.tab.finger_up(finger: finger)
+      down.retain(other => other != finger)
+    }
+  }
+}
+
+// The second finger may miss the foam, and it's a pinch all the same once either of them slides.
+type Second = on_the_foam | sliding_beside_it | resting_beside_it
+
+test "no touch with several fingers changes the marks, and one finger plays after each" {
+  set_time_limit(180s)
+  (second, tool) = (each(Second.all), each("Pop", "Keep"))
+  var rng = random.new(Int(second))
+  player = play(13)
+  (tab, beside) = (player.tab, css("#status"))
+  tab.resize(390, 780)
+  tab.click(tool)
+  for _ in 0..6 {
+    (saved, status) = (tab.stored(:local, "progress"), player.status())
+    player.finger_down(anywhere(edit rng))
+    if rng.chance(0.5) { player.finger_move(anywhere(edit rng)) }
+    if second == :on_the_foam {
+      player.finger_down(anywhere(edit rng), finger: 2)
+      fumble(player, [1, 2], edit rng)
+    } else {
+      tab.finger_down(beside, 100.0, 10.0, finger: 2)
+      if second == :sliding_beside_it {
+        tab.finger_move(beside, 100.0, 200.0, finger: 2)
+      } else {
+        player.finger_move(anywhere(edit rng))
+      }
+
+      for finger in rng.sample([1, 2], 2) { tab.finger_up(finger: finger) }
+    }
+
+    expect tab.stored(:local, "progress") == saved and player.status() == status
+
+    // This wall is between two blank cells.
+    player.finger_down(player.level.foam.middle(13))
+    tab.finger_up()
+    expect tab.stored(:local, "progress") != saved
+  }
 }
