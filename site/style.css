@@ -71,7 +71,7 @@ h1 {
 #foam {
   max-width: max(100dvh - 9.75rem, 16rem);
   cursor: pointer;
-  touch-action: none;
+  touch-action: pinch-zoom;
   user-select: none;
   -webkit-tap-highlight-color: transparent;
 }

@@ -36,7 +36,7 @@ await withPage(process.env.SITE, async page => {
 
   const middle = await page.onFoam(0, 0)
   await touch("touchStart", wall)
-  for (let step = 1; step <= 8; step++) await touch("touchMove", { x: wall.x, y: wall.y + 25 * step })
+  for (let step = 1; step <= 8; step++) await touch("touchMove", { x: wall.x, y: wall.y + 8 * step })
   await touch("touchEnd")
   assert.ok((await popped()).length > 1)
   assert.deepEqual([await zoom(), await page.onFoam(0, 0)], [zoomed, middle])

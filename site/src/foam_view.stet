@@ -40,6 +40,9 @@ pub view FoamView() {
   var width = 0
   var spray = Spray()
 
+  // The ids of the fingers that are on the foam.
+  var fingers = Set<Int>()
+
   task draw_play {
     run while not game.is_solved
     restart on game.shown, game.hint, game.aimed_wall, @width
@@ -74,8 +77,23 @@ pub view FoamView() {
     }
   }
 
-  // Only the pointer that began a press can go on with it, so a stray finger does nothing.
+  // A pinch's second finger may miss the foam. If the first is already dragging by then, the
+  // browser zooms without canceling it.
+  fn watch_for_pinch() {
+    document.on_touchmove(
+      event => if event.touches.size > 1 and not @fingers.is_empty() { game.cancel_press() },
+      passive: true,
+    )
+  }
+
   fn begin(event: PointerEvent) {
+    // A second finger drops the press, and no other begins until every finger has lifted.
+    is_touched = not @fingers.is_empty()
+    if event.touch { @fingers.add(event.id) }
+    if @fingers.size > 1 { game.cancel_press() }
+    if is_touched { return }
+
+    // Only the pointer that began a press can go on with it.
     if game.pointer is some(id) and id != event.id { return }
     if event.button != main_button and event.button != other_button { return }
     game.set_pointer(event.id)
@@ -85,11 +103,12 @@ pub view FoamView() {
   }
 
   fn follow(event: PointerEvent) {
-    if game.pointer is none { game.point_at(place_of(event)) }
+    if game.pointer is none and @fingers.is_empty() { game.point_at(place_of(event)) }
     if game.pointer == event.id { game.drag_to(place_of(event), pixel_of(event)) }
   }
 
   fn end(event: PointerEvent, is_canceled: Bool = false) {
+    _ = @fingers.swap_remove(event.id)
     if game.pointer != event.id { return }
     game.set_pointer(none)
     if is_canceled { game.cancel_press() } else { game.lift() }
@@ -100,7 +119,10 @@ pub view FoamView() {
     class.blowing={game.is_blowing}
     role="img"
     aria-label="The foam"
-    on.mount={ResizeObserver(_ => @width = element.client_width).observe(element)}
+    on.mount={
+      ResizeObserver(_ => @width = element.client_width).observe(element)
+      watch_for_pinch()
+    }
     on.pointerdown={begin(event)}
     on.pointermove={follow(event)}
     on.pointerup={end(event)}

@@ -71,12 +71,12 @@ export async function withPage(site, use) {
       await page.send("Emulation.setDeviceMetricsOverride", { width, height, deviceScaleFactor: 1, mobile: isPhone })
       await page.send("Emulation.setTouchEmulationEnabled", { enabled: isPhone, maxTouchPoints: 5 })
     }
-    // Where a place in the foam's own units is on the screen, even if the page is zoomed in.
+    // Where a place in the foam's own units is, in CSS pixels from the corner of what's in view.
     page.onFoam = (x, y) => page.run(`{
       const box = document.querySelector("#foam").getBoundingClientRect(), view = visualViewport;
       ({
-        x: (box.x + box.width * (0.5 + ${x} / 2.08) - view.offsetLeft) * view.scale,
-        y: (box.y + box.height * (0.5 + ${y} / 2.08) - view.offsetTop) * view.scale,
+        x: box.x + box.width * (0.5 + ${x} / 2.08) - view.offsetLeft,
+        y: box.y + box.height * (0.5 + ${y} / 2.08) - view.offsetTop,
       })
     }`)
     page.numbers = () => page.run(`[...document.querySelectorAll(".network li")]
