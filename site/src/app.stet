@@ -6,6 +6,7 @@ import widgets/tooltips { Tooltips }
 import ./advice { Advice }
 import ./copier { BrowserClipboard, Copier }
 import ./dice { Dice, FairDice }
+import ./double_click
 import ./foam_view { FoamView }
 import ./gallery { Gallery }
 import ./game
@@ -36,6 +37,9 @@ view Page() {
   <main
     class="game"
     class.lesson={game.open_foam.is_lesson()}
+    on.mount={double_click.watch()}
+    on.pointerdown={double_click.note_press(event)}
+    on.pointerup={double_click.note_release(event)}
     on.keydown={
       if @listener.press(event, keys.commands) is some(action) {
         keys.perform(action, event.repeat)
@@ -91,7 +95,14 @@ view Masthead() {
     </button>
   </header>
   if @is_helping { <Help on.close={@is_helping = false}/> }
-  if @is_choosing { <Gallery on.close={@is_choosing = false}/> }
+  if @is_choosing {
+    <Gallery
+      on.close={
+        @is_choosing = false
+        double_click.note_gallery_closed()
+      }
+    />
+  }
 }
 
 view StatusLine() {

@@ -1,5 +1,6 @@
 // The canvas that the foam is played on.
 import browser
+import ./double_click
 import ./film { Film }
 import ./finale { settling_seconds }
 import ./foam_picture
@@ -91,7 +92,7 @@ pub view FoamView() {
     is_touched = not @fingers.is_empty()
     if event.touch { @fingers.add(event.id) }
     if @fingers.size > 1 { game.cancel_press() }
-    if is_touched { return }
+    if is_touched or double_click.is_stray(event) { return }
 
     // Only the pointer that began a press can go on with it.
     if game.pointer is some(id) and id != event.id { return }
