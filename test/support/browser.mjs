@@ -79,6 +79,9 @@ export async function withPage(site, use) {
         y: box.y + box.height * (0.5 + ${y} / 2.08) - view.offsetTop,
       })
     }`)
+    page.setMedia = features => page.send("Emulation.setEmulatedMedia", {
+      features: Object.entries(features).map(([name, value]) => ({ name, value })),
+    })
     page.numbers = () => page.run(`[...document.querySelectorAll(".network li")]
       .map(line => Number(line.textContent.split(" ")[1]))`)
     page.toggleSingleDigits = async () => {

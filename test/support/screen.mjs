@@ -1,0 +1,29 @@
+// Reads what's on the screen, with the page's backgrounds and the browser's theme.
+
+// Gives a function from a pixel to its relative luminance, from 0 to 1.
+export async function screenshot(page) {
+  const { data } = await page.send("Page.captureScreenshot")
+  const { width, rgba } = await page.run(`(async () => {
+    const picture = await createImageBitmap(new Blob([Uint8Array.fromBase64("${data}")]))
+    const { width, height } = picture, pen = new OffscreenCanvas(width, height).getContext("2d")
+    pen.drawImage(picture, 0, 0)
+    return { width, rgba: new Uint8Array(pen.getImageData(0, 0, width, height).data).toBase64() }
+  })()`)
+  const bytes = Buffer.from(rgba, "base64")
+  const linear = byte => byte <= 10 ? byte / 255 / 12.92 : ((byte / 255 + 0.055) / 1.055) ** 2.4
+  return ({ x, y }) => {
+    const at = 4 * (Math.floor(y) * width + Math.floor(x))
+    return 0.2126 * linear(bytes[at]) + 0.7152 * linear(bytes[at + 1]) + 0.0722 * linear(bytes[at + 2])
+  }
+}
+
+// The ratio between the lightest and the darkest of these luminances, as WCAG defines it.
+export function contrast(luminances) {
+  const sorted = luminances.toSorted((a, b) => a - b)
+  return (sorted.at(-1) + 0.05) / (sorted[0] + 0.05)
+}
+
+export function pixelsIn({ x, y, width, height }) {
+  const range = (from, length) => Array.from({ length: Math.floor(length) - 1 }, (_, i) => Math.ceil(from) + i)
+  return range(y, height).flatMap(y => range(x, width).map(x => ({ x, y })))
+}
