@@ -63,12 +63,92 @@ async function checkFoam13(page, theme) {
   await page.click("Close")
 }
 
+// This runs in the page, and finds all that's in view: words and icons, the chosen buttons with one
+// that isn't chosen, and the places where a picture lets its background through.
+function survey() {
+  const top = document.querySelector("dialog") ?? document.body
+  const isInView = (element, box) => box.width > 2 && !element.closest(".sr-only, :disabled")
+    && [box.top + 1, box.bottom - 1].every(y =>
+      element.parentElement.contains(document.elementFromPoint(box.x + box.width / 2, y)))
+  const all = selector => [...top.querySelectorAll(selector)].filter(it => isInView(it, it.getBoundingClientRect()))
+
+  const inks = all("svg").map(icon => [`The icon in ${icon.parentElement.outerHTML}`, icon.getBoundingClientRect()])
+  for (const texts = document.createTreeWalker(top, NodeFilter.SHOW_TEXT); texts.nextNode();) {
+    const text = texts.currentNode, range = new Range()
+    range.selectNode(text)
+    const box = range.getClientRects()[0]
+    if (/\w/.test(text.data) && box && isInView(text.parentElement, box)) inks.push([`"${text.data}"`, box])
+  }
+
+  const edge = button => {
+    const box = button.getBoundingClientRect()
+    return { x: box.x + 4, y: box.y + box.height / 2 }
+  }
+  const choices = all("[aria-pressed=true], [aria-current=true]")
+    .map(it => [it.ariaLabel ?? it.textContent, [it, it.previousElementSibling ?? it.nextElementSibling].map(edge)])
+
+  const backgrounds = all("canvas:not(.blowing)").map(canvas => {
+    const box = canvas.getBoundingClientRect(), pen = new OffscreenCanvas(20, 20).getContext("2d")
+    pen.drawImage(canvas, 0, 0, 20, 20)
+    const { data } = pen.getImageData(0, 0, 20, 20)
+    return Array.from({ length: 400 }, (_, i) => [i % 20, Math.floor(i / 20)])
+      .filter(([x, y], i) => data[4 * i + 3] == 0 && x > 1 && x < 18 && y > 1 && y < 18)
+      .map(([x, y]) => ({ x: box.x + box.width * (x + 0.5) / 20, y: box.y + box.height * (y + 0.5) / 20 }))
+  })
+
+  return { inks: inks.map(([what, box]) => [what, box.toJSON()]), choices, backgrounds }
+}
+
+async function checkEverything(page, where) {
+  await sleep(1000)
+  const shot = await screenshot(page)
+  const { inks, choices, backgrounds } = await page.run(`(${survey})()`)
+  assert.ok(inks.length > 10)
+  for (const [what, box] of inks) expectToShow(`${what} ${where}`, pixelsIn(box).map(shot))
+  for (const [what, pair] of choices) expectToShow(`That ${what} is chosen, ${where}`, pair.map(shot))
+
+  // Every picture is drawn for a dark background, and then shows all that it does without a theme.
+  for (const places of backgrounds) {
+    const shades = places.map(shot).sort((a, b) => a - b)
+    assert.ok(shades[shades.length >> 1] < 0.03, `A picture's background isn't dark ${where}`)
+  }
+}
+
+async function checkEveryScreen(page, theme) {
+  const check = screen => checkEverything(page, `${screen} in a ${theme} theme`)
+  const hover = async selector => {
+    const box = await page.run(`document.querySelector("${selector}").getBoundingClientRect().toJSON()`)
+    await page.send("Input.dispatchMouseEvent", { type: "mouseMoved", x: box.x + 15, y: box.y + 15 })
+  }
+
+  await page.visit("?foam=1")
+  for (const step of ["Hint", "Do it", "Hint", "Keep"]) await page.click(step)
+  await hover("[aria-label=Sound]")
+  await check("with a hint")
+  for (const step of ["Do it", "Hint", "Do it", "Pop"]) await page.click(step)
+  await hover(".toolbar [aria-pressed=true]")
+  await check("in the finale")
+  await page.click("How to play")
+  await check("in the rules")
+  for (const step of ["Close", "Foams"]) await page.click(step)
+  await check("in the gallery")
+  await hover("[aria-current=true]")
+  await check("under the pointer in the gallery")
+
+  page.refuses = path => path.includes("worker")
+  await page.visit("?fresh=suds-1")
+  await check("while a foam is being made")
+  const bubble = around(await page.onFoam(0.28, 0), 12)
+  expectToShow(`The waiting bubble in a ${theme} theme`, bubble.map(await screenshot(page)))
+}
+
 await withPage(process.env.SITE, async page => {
   await page.resize(1280, 800)
   for (const theme of ["light", "dark"]) {
-    await page.setMedia({ "forced-colors": "active", "prefers-color-scheme": theme })
+    await page.setMedia({ "forced-colors": "active", "prefers-color-scheme": theme, "prefers-reduced-motion": "reduce" })
     await page.visit("?foam=13")
     await checkFoam13(page, theme)
+    await checkEveryScreen(page, theme)
     await page.run("localStorage.clear()")
   }
 })

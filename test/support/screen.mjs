@@ -2,6 +2,7 @@
 
 // Gives a function from a pixel to its relative luminance, from 0 to 1.
 export async function screenshot(page) {
+  await page.run("new Promise(drawn => requestAnimationFrame(() => requestAnimationFrame(drawn)))")
   const { data } = await page.send("Page.captureScreenshot")
   const { width, rgba } = await page.run(`(async () => {
     const picture = await createImageBitmap(new Blob([Uint8Array.fromBase64("${data}")]))
