@@ -174,3 +174,17 @@ dialog h3 { margin: 0.5rem 0 0; color: var(--quiet); font-size: 0.85rem }
   .toolbar .hint { width: 3.5rem }
   .segmented svg, .hint svg { display: none }
 }
+
+/* A contrast theme takes the page's backgrounds away, but leaves the pictures' ink as it is. */
+@media (forced-colors: active) {
+  canvas { forced-color-adjust: none; background: #101a38; border-radius: 6% }
+  #foam.blowing { background-image: radial-gradient(closest-side, transparent 88%, CanvasText 92% 97%, transparent) }
+  .hint svg { color: inherit }
+
+  /* The look lets a chosen button keep its own colors, so this has to outrank those above. */
+  button:is([aria-pressed="true"], [aria-current="true"]) {
+    background: Highlight !important;
+    color: HighlightText !important;
+    outline-color: CanvasText;
+  }
+}
