@@ -1,5 +1,7 @@
-import test_tabs { css }
-import ./playing { Player, play }
+import test_tabs { css, wait }
+import ./grids { solved }
+import ./playing { Player, play, play_fresh }
+import ./point { Point }
 
 with test_tabs
 
@@ -75,4 +77,46 @@ test "pointing at a bubble dims the contacts that aren't its own" {
   expect is_linked(player, 0, 6) and not is_linked(player, 4, 6)
   player.tab.hover("Foams")
   expect is_linked(player, 4, 6)
+}
+
+fn inked(player: Player, places: [Point]) -> List<Point> {
+  half = player.tab.bounding_box(css("#network")).width / 2.0
+  places.filter(place => {
+    pixel = place.times(half / 1.04).plus(Point { x: half, y: half })
+    player.tab.color_at(css("#network"), pixel.x, pixel.y).a > 0
+  })
+}
+
+test "each line of a solved foam is drawn whole, inside the picture, and touches no other node" {
+  set_time_limit(300s)
+  (slug, count) = each(("froth-471158", 26), ("froth-511505", 29))
+  (width, height) = each((1280, 800), (390, 780))
+  player = play_fresh(slug)
+  player.tab.resize(width, height, pixel_ratio: 2.0)
+  player.tab.set_reduced_motion(true)
+  player.follow_hints()
+  wait(1s)
+  expect player.tab.texts(css("#contacts")) == ["{count} settled · {count} in the answer"]
+
+  var edge = List.filled_by(160, i => Point { x: 1.035, y: F64(i) / 80.0 - 1.0 })
+  for _ in 0..4 {
+    expect inked(player, edge).is_empty()
+    edge = edge.map(place => place.turned())
+  }
+
+  network = Network(player.level.foam, solved(player.level.puzzle))
+  lines =
+    network.links.map(link => List.filled_by(200, i => network.point_on(link, F64(i) / 200.0)))
+  for line in lines {
+    samples = List.filled_by(20, i => line[10 * i])
+    expect inked(player, samples) == samples
+  }
+
+  // A node's rim ends at 1.1 times its radius, and a line is 0.16 of that radius wide.
+  for node in network.nodes {
+    touching = lines.count(
+      line => line.any(place => place.distance_to(node.place) < 1.2 * network.node_radius)
+    )
+    expect player.level.puzzle.numbers[node.bubble] == touching
+  }
 }

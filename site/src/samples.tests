@@ -13,6 +13,8 @@ pub const fresh_samples: List<(Text, Recipe)> = [
   ("lather-4821", Recipe(1004821, ".55.........336.413.5..1")),
   ("froth-5", Recipe(2000005, "..3..3..2151...5a.4...2.44....3.1..2")),
   ("froth-312", Recipe(1000312, "....324.4..62.12.81.3.2.33...2......")),
+  ("froth-471158", Recipe(1471158, "6.14.1...2141.4..7.5.....45.....34..")),
+  ("froth-511505", Recipe(2511505, "31..79..22.25..33....8..5..3.2...3..")),
   ("spindrift-1", Recipe(1000001, "e.3....1.6338233...3....2...24..22.12...4292.23.....")),
   ("spindrift-27", Recipe(3000027, "..23...54...223.35.2..3........957..34.52421.493....")),
   ("spindrift-999999", Recipe(1999999, ".5..b..261..5..454...2.4....3..2...2..7424.23..5324.")),
