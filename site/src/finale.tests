@@ -3,7 +3,7 @@ import json
 import test_tabs { TestColor, css, wait }
 import ./board { Board }
 import ./grids { solved }
-import ./network { Network }
+import ./network { Network, point_on }
 import ./numbers { shown_in_network }
 import ./playing { Player, play }
 import ./point { Point, average }
@@ -67,7 +67,7 @@ fn film_at(player: Player, answer: Board, seconds: F64) -> Film {
 fn line_colors(player: Player, network: Network, bubble: Int) -> List<TestColor> {
   place = network.place_of(bubble)
   network.links.filter(link => link.from == bubble or link.to == bubble).map(link => {
-    path = List.filled_by(400, i => network.point_on(link, F64(i) / 400.0))
+    path = List.filled_by(400, i => point_on(network, link, F64(i) / 400.0))
     outside = path.filter(point => point.distance_to(place) > 1.2 * network.node_radius)
     nearest = outside.min_by(point => point.distance_to(place)) else panic("a line has length")
     color_now(player, "#network", nearest)

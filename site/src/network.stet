@@ -6,8 +6,11 @@ import ./point { Point, average }
 
 pub data Node { key bubble: Int, place: Point, sure_count: Int }
 
-// A link bends through `via`, toward a wall that its two bubbles share.
-pub data Link { from: Int, to: Int, via: Point }
+// A link's line curves toward each of its `bends` in turn. Most have one, near a wall that their
+// two bubbles share.
+pub data Link { from: Int, to: Int, bends: List<Point> }
+
+pub data Curve { from: Point, via: Point, to: Point }
 
 pub data Network { nodes: List<Node>, links: List<Link>, node_radius: F64 }
 
@@ -20,7 +23,7 @@ pub fn Network.new(foam: Foam, board: Board) -> Network {
   var blanks = Set<Int>()
   for bubble in board.puzzle.numbered_cells() {
     sure_count = neighbors.sure_count(board, bubble)
-    network.nodes.push(Node { bubble, place: heart(foam, board, bubble), sure_count })
+    network.nodes.push(Node { bubble, place: foam.center(heart(foam, board, bubble)), sure_count })
     for other in neighbors.settled(board, bubble) {
       is_blank = not board.puzzle.is_numbered(other)
       if is_blank { blanks.add(other) }
@@ -29,54 +32,103 @@ pub fn Network.new(foam: Foam, board: Board) -> Network {
   }
 
   for bubble in blanks {
-    network.nodes.push(Node { bubble, place: heart(foam, board, bubble), sure_count: 0 })
+    network.nodes.push(Node {
+      bubble,
+      place: foam.center(heart(foam, board, bubble)),
+      sure_count: 0,
+    })
   }
 
-  network.links = network.links.map(link => network.steered_clear(link))
+  network.links = network.links.map(link => network.steered_clear(foam, board, link))
   network
 }
 
-pub fn Network.point_on(self, link: Link, share: F64) -> Point {
-  @place_of(link.from)
-    .toward(link.via, share)
-    .toward(link.via.toward(@place_of(link.to), share), share)
+fn Curve.point_at(self, share: F64) -> Point {
+  @from.toward(@via, share).toward(@via.toward(@to, share), share)
+}
+
+// The pieces of a link's line, which join smoothly halfway from one bend to the next.
+pub fn Network.curves(self, link: Link) -> List<Curve> {
+  bends = link.bends
+  joins = [@place_of(link.from)]
+    + List.filled_by(bends.size - 1, i => bends[i].toward(bends[i + 1], 0.5))
+    + [@place_of(link.to)]
+  List.filled_by(bends.size, i => Curve { from: joins[i], via: bends[i], to: joins[i + 1] })
 }
 
 // A line that ran under another node would read as two contacts, so it bends until it doesn't.
-fn Network.steered_clear(self, link: Link) -> Link {
+fn Network.steered_clear(self, foam: Foam, board: Board, link: Link) -> Link {
   chord = @place_of(link.to).minus(@place_of(link.from))
   sideways = chord.turned().times(@node_radius / 2.0 / chord.length())
-  nudges = List.filled_by(41, i => i - 20).sorted_by(nudge => nudge.abs())
-  bent = nudges.map(nudge => Link { ..link, via: link.via.plus(sideways.times(F64(nudge))) })
-  if bent.first_where(choice => @clearance(choice) > 1.6 * @node_radius) is some(clear) {
-    return clear
+  for nudge in List.filled_by(41, i => i - 20).sorted_by(nudge => nudge.abs()) {
+    bent = Link { ..link, bends: [link.bends[0].plus(sideways.times(F64(nudge)))] }
+    if @is_clear(bent) { return bent }
   }
 
-  bent.max_by(choice => @clearance(choice)) else link
+  // One bend isn't always enough. But there's always a way through the link's own two bubbles,
+  // since they're in the picture and hold no other node.
+  @pulled_tight(Link { ..link, bends: way_through(foam, board, link) })
 }
 
-// How near a link comes to the middle of a node that it doesn't end at.
-fn Network.clearance(self, link: Link) -> F64 {
-  path = List.filled_by(32, i => @point_on(link, F64(i) / 32.0))
+// Drops each bend that the line can do without.
+fn Network.pulled_tight(self, take link: Link) -> Link {
+  for i in reverse 0..link.bends.size {
+    shorter = Link { ..link, bends: link.bends[..i] + link.bends[i + 1..] }
+    if link.bends.size > 1 and @is_clear(shorter) { link = shorter }
+  }
+
+  link
+}
+
+// Whether a line stays in the foam's square, and well away from the nodes that it doesn't end at.
+fn Network.is_clear(self, link: Link) -> Bool {
   others = @nodes.filter(node => node.bubble != link.from and node.bubble != link.to)
-  others.flat_map(node => path.map(point => point.distance_to(node.place))).min()
-    else F64.infinity()
+  @curves(link).all(curve => {
+    // No step is longer than half a node's radius, so the line can't slip past one unseen.
+    longest = max(curve.from.distance_to(curve.via), curve.via.distance_to(curve.to))
+    steps = (4.0 * longest / @node_radius).ceil().to_int_clamped(1)
+    List
+      .filled_by(steps + 1, i => curve.point_at(F64(i) / F64(steps)))
+      .all(
+        place => max(place.x.abs(), place.y.abs()) <= 1.0
+          and others.all(node => place.distance_to(node.place) > 1.6 * @node_radius)
+      )
+  })
+}
+
+// The middles of the walls and the cells that lie between a link's nodes, within its two bubbles.
+fn way_through(foam: Foam, board: Board, link: Link) -> List<Point> {
+  var ways = Deque<(Int, List<Point>)>()
+  start = heart(foam, board, link.from)
+  goal = heart(foam, board, link.to)
+  ways.push_back((start, []))
+  var seen = Set.of([start])
+  while ways.pop_front() is some((cell, way)) {
+    for i, wall in foam.walls {
+      next = wall.across_from(cell) else continue
+      if seen.has(next) or not [link.from, link.to].has(board.bubble_of[next]) { continue }
+      if next == goal { return way + [foam.middle(i)] }
+      seen.add(next)
+      ways.push_back((next, way + [foam.middle(i), foam.center(next)]))
+    }
+  }
+
+  panic("a bubble is in one piece, and neighbors share a wall")
 }
 
 pub fn Network.place_of(self, bubble: Int) -> Point {
   @nodes.first_where(node => node.bubble == bubble)?.place else panic("a link ends at a node")
 }
 
-// The middle of a bubble's most central cell. The middle of the whole might be outside it.
-fn heart(foam: Foam, board: Board, bubble: Int) -> Point {
+// A bubble's most central cell, where its node goes. The middle of the whole might be outside it.
+fn heart(foam: Foam, board: Board, bubble: Int) -> Int {
   cells = board.puzzle.cells().filter(cell => board.bubble_of[cell] == bubble)
-  centers = cells.map(cell => foam.center(cell))
-  middle = average(centers)
-  centers.min_by(center => center.distance_to(middle)) else panic("a bubble has a cell")
+  middle = average(cells.map(cell => foam.center(cell)))
+  cells.min_by(cell => foam.center(cell).distance_to(middle)) else panic("a bubble has a cell")
 }
 
 fn link(foam: Foam, board: Board, from: Int, to: Int) -> Link {
-  halfway = heart(foam, board, from).toward(heart(foam, board, to), 0.5)
+  halfway = foam.center(heart(foam, board, from)).toward(foam.center(heart(foam, board, to)), 0.5)
   var crossings = List<Point>()
   for i, wall in foam.walls {
     if neighbors.divides(board, wall, from, to) { crossings.push(foam.middle(i)) }
@@ -84,5 +136,5 @@ fn link(foam: Foam, board: Board, from: Int, to: Int) -> Link {
 
   nearest =
     crossings.min_by(place => place.distance_to(halfway)) else panic("neighbors share a wall")
-  Link { from, to, via: nearest }
+  Link { from, to, bends: [nearest] }
 }

@@ -5,11 +5,22 @@ import ./level { Level }
 import ./puzzle { Puzzle }
 import ./samples { level_at, level_count }
 
+// The point that's this share of the way along a link's line, by the formula that a canvas uses.
+pub fn point_on(network: Network, link: Link, share: F64) -> Point {
+  curves = network.curves(link)
+  along = share * F64(curves.size)
+  i = along.floor().to_int_clamped(0, curves.size - 1)
+  (curve, t) = (curves[i], along - F64(i))
+  curve.from.times((1.0 - t) * (1.0 - t))
+    .plus(curve.via.times(2.0 * t * (1.0 - t)))
+    .plus(curve.to.times(t * t))
+}
+
 // A line is 0.16 of a node's radius wide, a node's rim ends at 1.1 times it, and the picture at
 // 1.04.
 fn expect_clear_lines(network: Network) {
   for link in network.links {
-    line = List.filled_by(401, i => network.point_on(link, F64(i) / 400.0))
+    line = List.filled_by(401, i => point_on(network, link, F64(i) / 400.0))
     expect line[0].distance_to(network.place_of(link.from)) < 1e-9
     expect line[400].distance_to(network.place_of(link.to)) < 1e-9
     for i in 0..400 {

@@ -93,7 +93,10 @@ fn draw_link(pen: Pen, soaps: Map<Int, Soap>, network: Network, link: Link) {
 
   pen.begin_path()
   pen.move_to(from.x, from.y)
-  pen.quadratic_curve_to(link.via.x, link.via.y, to.x, to.y)
+  for curve in network.curves(link) {
+    pen.quadratic_curve_to(curve.via.x, curve.via.y, curve.to.x, curve.to.y)
+  }
+
   pen.stroke_style = blend
   pen.line_width = network.node_radius * 0.16
   pen.stroke()

@@ -1,5 +1,6 @@
 import test_tabs { css, wait }
 import ./grids { solved }
+import ./network { point_on }
 import ./playing { Player, play, play_fresh }
 import ./point { Point }
 
@@ -106,7 +107,7 @@ test "each line of a solved foam is drawn whole, inside the picture, and touches
 
   network = Network(player.level.foam, solved(player.level.puzzle))
   lines =
-    network.links.map(link => List.filled_by(200, i => network.point_on(link, F64(i) / 200.0)))
+    network.links.map(link => List.filled_by(200, i => point_on(network, link, F64(i) / 200.0)))
   for line in lines {
     samples = List.filled_by(20, i => line[10 * i])
     expect inked(player, samples) == samples
