@@ -4,6 +4,11 @@ import ./foam { Foam }
 import ./neighbors
 import ./point { Point, average }
 
+// How far a line keeps from the middle of another node, in that node's radii. A detour cuts no
+// corner so finely, or it would run along the other lines.
+const line_room = 1.6
+const detour_room = 2.6
+
 pub data Node { key bubble: Int, place: Point, sure_count: Int }
 
 // A link's line curves toward each of its `bends` in turn. Most have one, near a wall that their
@@ -62,7 +67,7 @@ fn Network.steered_clear(self, foam: Foam, board: Board, link: Link) -> Link {
   sideways = chord.turned().times(@node_radius / 2.0 / chord.length())
   for nudge in List.filled_by(41, i => i - 20).sorted_by(nudge => nudge.abs()) {
     bent = Link { ..link, bends: [link.bends[0].plus(sideways.times(F64(nudge)))] }
-    if @is_clear(bent) { return bent }
+    if @is_clear(bent, line_room) { return bent }
   }
 
   // One bend isn't always enough. But there's always a way through the link's own two bubbles,
@@ -74,14 +79,14 @@ fn Network.steered_clear(self, foam: Foam, board: Board, link: Link) -> Link {
 fn Network.pulled_tight(self, take link: Link) -> Link {
   for i in reverse 0..link.bends.size {
     shorter = Link { ..link, bends: link.bends[..i] + link.bends[i + 1..] }
-    if link.bends.size > 1 and @is_clear(shorter) { link = shorter }
+    if link.bends.size > 1 and @is_clear(shorter, detour_room) { link = shorter }
   }
 
   link
 }
 
-// Whether a line stays in the foam's square, and well away from the nodes that it doesn't end at.
-fn Network.is_clear(self, link: Link) -> Bool {
+// Whether a line stays in the foam's square, and this far from each node that it doesn't end at.
+fn Network.is_clear(self, link: Link, room: F64) -> Bool {
   others = @nodes.filter(node => node.bubble != link.from and node.bubble != link.to)
   @curves(link).all(curve => {
     // No step is longer than half a node's radius, so the line can't slip past one unseen.
@@ -91,7 +96,7 @@ fn Network.is_clear(self, link: Link) -> Bool {
       .filled_by(steps + 1, i => curve.point_at(F64(i) / F64(steps)))
       .all(
         place => max(place.x.abs(), place.y.abs()) <= 1.0
-          and others.all(node => place.distance_to(node.place) > 1.6 * @node_radius)
+          and others.all(node => place.distance_to(node.place) > room * @node_radius)
       )
   })
 }
