@@ -47,6 +47,7 @@ export async function withPage(site, use) {
     const { targetId } = await send("Target.createTarget", { url: "about:blank" })
     const { sessionId } = await send("Target.attachToTarget", { targetId, flatten: true })
     page.send = (method, params) => send(method, params, sessionId)
+    page.endGraphicsProcess = () => send("Browser.crashGpuProcess")
     page.run = async expression => {
       const options = { expression, awaitPromise: true, returnByValue: true }
       const { result, exceptionDetails } = await send("Runtime.evaluate", options, sessionId)

@@ -1,0 +1,44 @@
+#!/usr/bin/env node
+// A page test can't take a canvas away, so this restarts the graphics of a real browser.
+import assert from "node:assert/strict"
+import { createHash } from "node:crypto"
+import { withPage } from "./support/browser.mjs"
+
+// This goes by the page's own timers and frames, so a busy machine delays it as much as the page.
+const pause = (page, ms) => page.run(`new Promise(done =>
+  setTimeout(() => requestAnimationFrame(() => requestAnimationFrame(done)), ${ms}))`)
+
+// A hash of each canvas on the page, or "blank".
+async function pictures(page) {
+  const all = await page.run(`[...document.querySelectorAll("canvas")].map(canvas =>
+    canvas.toDataURL() == canvas.cloneNode().toDataURL() ? null : canvas.toDataURL())`)
+  return all.map(picture => picture ? createHash("sha256").update(picture).digest("hex").slice(0, 8) : "blank")
+}
+
+async function restartGraphics(page) {
+  await page.run(`void (window.givenBack = Promise.all([...document.querySelectorAll("canvas")]
+    .map(canvas => new Promise(done => canvas.addEventListener("contextrestored", done)))))`)
+  await page.endGraphicsProcess()
+  await page.run(`Promise.race([givenBack, new Promise((_, fail) =>
+    setTimeout(() => fail(Error("The browser didn't give the canvases back")), 30_000))])`)
+  await pause(page, 2000)
+}
+
+async function expectToComeBack(page, count) {
+  await pause(page, 2000)
+  const before = await pictures(page)
+  assert.equal(before.filter(picture => picture != "blank").length, count)
+  await restartGraphics(page)
+  assert.deepEqual(await pictures(page), before)
+}
+
+// Chromium gives up on its graphics after a few crashes, so each part has a browser of its own.
+await withPage(process.env.SITE, async page => {
+  await page.visit("?foam=13")
+  for (const step of ["Hint", "Do it"]) await page.click(step)
+  assert.equal(await page.status(), "13 cells still need a number.")
+  await page.click("Hint")
+  await expectToComeBack(page, 2)
+  await page.click("Undo")
+  assert.equal(await page.status(), "14 cells still need a number.")
+})
