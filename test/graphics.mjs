@@ -42,3 +42,31 @@ await withPage(process.env.SITE, async page => {
   await page.click("Undo")
   assert.equal(await page.status(), "14 cells still need a number.")
 })
+
+await withPage(process.env.SITE, async page => {
+  await page.visit("?foam=13")
+  await page.click("Foams")
+  await expectToComeBack(page, 2 + 36)
+})
+
+// A finale that holds still, and then a gallery that has a solved foam and a fresh one.
+await withPage(process.env.SITE, async page => {
+  await page.setMedia({ "prefers-reduced-motion": "reduce" })
+  await page.visit("?fresh=suds-1")
+  await page.untilStatus(/still need/)
+  for (const step of ["Hint", "Do it", "Foams", "Foam 1"]) await page.click(step)
+  for (let cell = 0; cell < 3; cell++) for (const step of ["Hint", "Do it"]) await page.click(step)
+  await page.untilStatus(/^All 4 bubbles/)
+  await expectToComeBack(page, 2)
+  await page.click("Foams")
+  await expectToComeBack(page, 2 + 36 + 1)
+})
+
+// A finale that drifts is never the same twice.
+await withPage(process.env.SITE, async page => {
+  await page.visit("?foam=1")
+  for (let cell = 0; cell < 3; cell++) for (const step of ["Hint", "Do it"]) await page.click(step)
+  await pause(page, 500)
+  await restartGraphics(page)
+  assert.ok(!(await pictures(page)).includes("blank"))
+})
