@@ -38,7 +38,8 @@ fn draw_game(pen: paint.Pen) {
 }
 
 pub view FoamView() {
-  var width = 0
+  // This counts the times that the canvas has been resized, or given back blank by the browser.
+  var redraws = 0
   var spray = Spray()
 
   // The ids of the fingers that are on the foam.
@@ -46,7 +47,7 @@ pub view FoamView() {
 
   task draw_play {
     run while not game.is_solved
-    restart on game.shown, game.hint, game.aimed_wall, @width
+    restart on game.shown, game.hint, game.aimed_wall, @redraws
 
     loop {
       now = await Window.next_frame()
@@ -73,8 +74,8 @@ pub view FoamView() {
 
       // Colors drift slowly, so the network is spared all but ten frames a second.
       @drawn_soaps = finale.soaps_at(game.level, rounding.film, (seconds * 10.0).round() / 10.0)
-      drawn_width = @width
-      if prefers_stillness() { await until @width != drawn_width }
+      drawn = @redraws
+      if prefers_stillness() { await until @redraws != drawn }
     }
   }
 
@@ -121,7 +122,8 @@ pub view FoamView() {
     role="img"
     aria-label="The foam"
     on.mount={
-      ResizeObserver(_ => @width = element.client_width).observe(element)
+      ResizeObserver(_ => @redraws += 1).observe(element)
+      element.on_contextrestored(_ => @redraws += 1)
       watch_for_pinch()
     }
     on.pointerdown={begin(event)}

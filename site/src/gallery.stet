@@ -71,6 +71,18 @@ view FreshShelf(on.choose) {
 view Thumbnail(foam: FoamId, turn: Int, on.choose) {
   live is_solved = game.has_solved(foam)
 
+  // The browser gives a canvas back blank when its graphics restart.
+  var is_blank = true
+
+  fn keep_drawn(canvas: HTMLCanvasElement) {
+    canvas.on_contextrestored(_ => @is_blank = true)
+    loop {
+      @is_blank = false
+      await draw(canvas, foam, turn, @is_solved)
+      await until @is_blank
+    }
+  }
+
   (label, caption) = match foam {
     :numbered(number) => ("Foam {number}", "{number}")
     :fresh(name) => (name.title(), name.title())
@@ -87,7 +99,7 @@ view Thumbnail(foam: FoamId, turn: Int, on.choose) {
       on.choose()
     }
   >
-    <canvas key={@is_solved} on.mount={await draw(element, foam, turn, @is_solved)}></canvas>
+    <canvas key={@is_solved} on.mount={await keep_drawn(element)}></canvas>
     <span>
       {caption} if @is_solved { <Icon name={icons.check}/> }
     </span>

@@ -10,7 +10,8 @@ import ./paint { Pen, tint }
 import ./soap { Soap }
 
 pub view NetworkView() {
-  var width = 0
+  // This counts the times that the canvas has been resized, or given back blank by the browser.
+  var redraws = 0
   live network = Network(game.level.foam, game.shown)
   live numbers = game.level.puzzle.numbers
 
@@ -20,7 +21,7 @@ pub view NetworkView() {
   live to_blanks = @network.links.size - @made
 
   task draw {
-    restart on @network, game.spotlit, foam_view.finale_soaps, @width
+    restart on @network, game.spotlit, foam_view.finale_soaps, @redraws
 
     await next_draw()
     pen = paint.fresh_pen(document.element("canvas#network")) else return
@@ -43,7 +44,10 @@ pub view NetworkView() {
       id="network"
       role="img"
       aria-label="The network of settled contacts"
-      on.mount={ResizeObserver(_ => @width = element.client_width).observe(element)}
+      on.mount={
+        ResizeObserver(_ => @redraws += 1).observe(element)
+        element.on_contextrestored(_ => @redraws += 1)
+      }
     ></canvas>
     <ul class="sr-only">
       for node in @network.nodes {
