@@ -1,19 +1,8 @@
 #!/usr/bin/env node
 // A page test can't take a canvas away, so this restarts the graphics of a real browser.
 import assert from "node:assert/strict"
-import { createHash } from "node:crypto"
 import { withPage } from "./support/browser.mjs"
-
-// This goes by the page's own timers and frames, so a busy machine delays it as much as the page.
-const pause = (page, ms) => page.run(`new Promise(done =>
-  setTimeout(() => requestAnimationFrame(() => requestAnimationFrame(done)), ${ms}))`)
-
-// A hash of each canvas on the page, or "blank".
-async function pictures(page) {
-  const all = await page.run(`[...document.querySelectorAll("canvas")].map(canvas =>
-    canvas.toDataURL() == canvas.cloneNode().toDataURL() ? null : canvas.toDataURL())`)
-  return all.map(picture => picture ? createHash("sha256").update(picture).digest("hex").slice(0, 8) : "blank")
-}
+import { pause, pictures } from "./support/screen.mjs"
 
 async function restartGraphics(page) {
   await page.run(`void (window.givenBack = Promise.all([...document.querySelectorAll("canvas")]

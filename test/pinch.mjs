@@ -10,7 +10,6 @@ await withPage(process.env.SITE, async page => {
     await sleep(20)
   }
   const zoom = () => page.run("visualViewport.scale")
-  const marks = () => page.run(`JSON.parse(localStorage.progress ?? null)?.marks[0][1] ?? []`)
 
   await page.resize(390, 780, { isPhone: true })
   await page.visit("?foam=36")
@@ -23,21 +22,20 @@ await withPage(process.env.SITE, async page => {
   await sleep(500)
   assert.equal(await page.status(), "30 cells still need a number.")
   assert.ok(await page.run(`document.querySelector("[aria-label=Undo]").disabled`))
-  assert.deepEqual(await marks(), [])
+  assert.equal(await page.run("localStorage.progress"), undefined)
   const zoomed = await zoom()
   assert.ok(zoomed > 1.5, `The zoom is ${zoomed}`)
 
   // Still zoomed in, one finger taps and drags. Wall 23 is between two blank cells.
-  const popped = async () => (await marks()).flatMap((mark, wall) => mark == "faint" ? [] : [[wall, mark]])
   const wall = await page.onFoam(-0.115, -0.116)
   await touch("touchStart", wall)
   await touch("touchEnd")
-  assert.deepEqual(await popped(), [[23, "popped"]])
+  assert.deepEqual(await page.marks(), [[23, "popped"]])
 
   const middle = await page.onFoam(0, 0)
   await touch("touchStart", wall)
   for (let step = 1; step <= 8; step++) await touch("touchMove", { x: wall.x, y: wall.y + 8 * step })
   await touch("touchEnd")
-  assert.ok((await popped()).length > 1)
+  assert.ok((await page.marks()).length > 1)
   assert.deepEqual([await zoom(), await page.onFoam(0, 0)], [zoomed, middle])
 })

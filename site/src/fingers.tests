@@ -45,6 +45,28 @@ test "a second finger drops the first one's drag, and a new drag works once both
   expect player.status() == "2 cells still need a number." and player.saved_marks(:popped) == 1
 }
 
+test "after a second finger has dropped a drag, Undo waits until both have lifted" {
+  player = play(1)
+  tab = player.tab
+  tab.resize(390, 780)
+  player.finger_down(player.wall(4, 2))
+  tab.finger_up()
+  expect player.status() == "2 cells still need a number."
+  player.finger_down(player.cell(4))
+  player.finger_move(player.cell(5))
+  expect player.status() == "1 cell still needs a number."
+  player.finger_down(player.cell(6), finger: 2)
+  expect player.status() == "2 cells still need a number."
+  for finger in [2, 1] {
+    tab.press("ctrl+z")
+    expect player.status() == "2 cells still need a number."
+    tab.finger_up(finger: finger)
+  }
+
+  tab.press("ctrl+z")
+  expect player.status() == "3 cells still need a number."
+}
+
 test "a finger that only touches the page beside the foam leaves a drag alone" {
   player = play(1)
   hold_from_the_3(player)

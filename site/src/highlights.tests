@@ -40,3 +40,17 @@ test "a hint points out a mistake first, and goes when the board changes" {
   player.tab.click("Undo")
   expect player.tab.is_visible("Hint") and not is_gold(player, player.wall(0, 5))
 }
+
+test "a refused move leaves the hint in place, and Escape brings its words back" {
+  player = play(1)
+  words = "Only one bubble can take the starred cell. Any other would crowd the ringed 1."
+  player.tab.click("Hint")
+  expect player.status() == words
+  player.click(player.wall(4, 0))
+  expect player.status() == "That wall has to stay: a bubble holds only one number."
+  expect gold_cells(player, Point {}) == [2] and player.tab.is_visible("Do it")
+  player.tab.press("escape")
+  expect player.status() == words
+  player.tab.click("Do it")
+  expect player.status() == "2 cells still need a number."
+}

@@ -5,7 +5,7 @@ import ./blower
 import ./dice { Dice }
 import ./fresh { FoamSize, Name }
 import ./level { Level }
-import ./playing { Player, play }
+import ./playing { Player, play, play_fresh }
 import ./progress { Progress }
 
 with test_tabs
@@ -80,15 +80,34 @@ test "with the box ticked, each Fresh button gives the foam of a name, with sing
   expect player.heading() == "Fresh · {size.title} {name.number}"
 }
 
-// These always roll a 2. Spindrift 2 has a 13, and 3 and 4 have only single digits.
-type LoadedDice {}
+type LoadedDice { always: Int }
 
 LoadedDice is Dice {
-  fn roll(self, _sides: Int) -> Int { 2 }
+  fn roll(self, _sides: Int) -> Int { @always }
 }
 
+test "a Fresh button and Next foam pass over Froth 5's 10 just when the box is ticked"
+    with Dice = LoadedDice { always: 5 } {
+  set_time_limit(120s)
+  (is_ticked, is_by_next_foam) = (each(false, true), each(false, true))
+  player = if is_by_next_foam { play_fresh("froth-312") } else { play(1) }
+  player.tab.set_reduced_motion(true)
+  if is_ticked { toggle_box(player) }
+  if is_by_next_foam {
+    solve_by_hints(player)
+    player.tab.click("Next foam")
+  } else {
+    press_fresh(player, :froth)
+  }
+
+  expect largest_once_ready(player) == (if is_ticked { 7 } else { 10 })
+  expect player.heading() == "Fresh · Froth {if is_ticked { 6 } else { 5 }}"
+  expect player.status() == "21 cells still need a number."
+}
+
+// Spindrift 2 has a 13, and 3 and 4 have only single digits.
 test "a search goes on after a reload, or if the box is unticked meanwhile"
-    with Dice = LoadedDice {} {
+    with Dice = LoadedDice { always: 2 } {
   set_time_limit(120s)
   player = play(1)
   toggle_box(player)
@@ -99,7 +118,7 @@ test "a search goes on after a reload, or if the box is unticked meanwhile"
 }
 
 test "ticking the box doesn't change a foam that's being made, or one that a link names"
-    with Dice = LoadedDice {} {
+    with Dice = LoadedDice { always: 2 } {
   set_time_limit(120s)
   player = play(1)
   press_fresh(player, :spindrift)
@@ -110,7 +129,7 @@ test "ticking the box doesn't change a foam that's being made, or one that a lin
 }
 
 test "a search passes over a foam that has been played, and unticking ends the searching"
-    with Dice = LoadedDice {} {
+    with Dice = LoadedDice { always: 2 } {
   set_time_limit(180s)
   player = play(1)
   toggle_box(player)

@@ -85,6 +85,9 @@ export async function withPage(site, use) {
     })
     page.numbers = () => page.run(`[...document.querySelectorAll(".network li")]
       .map(line => Number(line.textContent.split(" ")[1]))`)
+    // Each wall that isn't faint, with its mark, in the first foam that was saved.
+    page.marks = () => page.run(`(JSON.parse(localStorage.progress ?? null)?.marks[0][1] ?? [])
+      .flatMap((mark, wall) => mark == "faint" ? [] : [[wall, mark]])`)
     page.toggleSingleDigits = async () => {
       await page.click("Foams")
       await page.run(`document.querySelector(".fresh label").click()`)

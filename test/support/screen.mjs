@@ -1,4 +1,16 @@
 // Reads what's on the screen, with the page's backgrounds and the browser's theme.
+import { createHash } from "node:crypto"
+
+// This goes by the page's own timers and frames, so a busy machine delays it as much as the page.
+export const pause = (page, ms) => page.run(`new Promise(done =>
+  setTimeout(() => requestAnimationFrame(() => requestAnimationFrame(done)), ${ms}))`)
+
+// A hash of each canvas on the page, or "blank".
+export async function pictures(page) {
+  const all = await page.run(`[...document.querySelectorAll("canvas")].map(canvas =>
+    canvas.toDataURL() == canvas.cloneNode().toDataURL() ? null : canvas.toDataURL())`)
+  return all.map(picture => picture ? createHash("sha256").update(picture).digest("hex").slice(0, 8) : "blank")
+}
 
 // Gives a function from a pixel to its relative luminance, from 0 to 1.
 export async function screenshot(page) {
