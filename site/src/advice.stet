@@ -1,6 +1,7 @@
 // The panel beside the foam, which teaches, and then leads on to the next foam.
 import icons { Icon }
 import ./catalog { foam_count }
+import ./destination { Destination }
 import ./foam_id { FoamId }
 import ./game
 
@@ -43,36 +44,36 @@ const tips: List<(Text, Text)> = [
   ),
 ]
 
-fn advice_for(foam: FoamId) -> (Text, Text) {
-  match foam {
-    :numbered(number) => lessons.get(number - 1) else tips[(number - 1) % tips.size]
-    :fresh(name) | :single_digit_from(name) => tips[name.number % tips.size]
+fn advice_for(destination: Destination) -> (Text, Text) {
+  match destination {
+    :foam(:numbered(number)) => lessons.get(number - 1) else tips[(number - 1) % tips.size]
+    :foam(:fresh(name)) | :search(name) => tips[name.number % tips.size]
   }
 }
 
 pub view Advice() {
   <section class="advice panel" class.won={game.is_solved} aria-label="Advice" aria-live="polite">
-    if game.is_solved {
-      <Congratulations/>
+    if game.is_solved and game.ready_foam is some(foam) {
+      <Congratulations foam={foam}/>
     } else {
-      (title, text) = advice_for(game.open_foam)
+      (title, text) = advice_for(game.destination)
       <h2>{title}</h2>
       <p>{text}</p>
     }
   </section>
 }
 
-view Congratulations() {
+view Congratulations(foam: FoamId) {
   <h2>"The foam has settled"</h2>
-  match game.open_foam {
+  match foam {
     :numbered(number) => if game.progress.unsolved_after(number) is some(next) {
       <p>"That’s {game.progress.solved.size} of {foam_count} solved."</p>
-      <NextFoam on.choose={game.open(:numbered(next))}/>
+      <NextFoam on.choose={game.open(:foam(:numbered(next)))}/>
     } else {
       <p>"That’s all {foam_count} of them. Next comes a fresh one."</p>
       <NextFoam on.choose={game.open_fresh(:spindrift)}/>
     }
-    :fresh(name) | :single_digit_from(name) => {
+    :fresh(name) => {
       <p>"That’s {game.fresh_progress.solved_count()} fresh solved."</p>
       <NextFoam on.choose={game.open_fresh(name.size)}/>
     }

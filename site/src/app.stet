@@ -36,7 +36,7 @@ view Page() {
 
   <main
     class="game"
-    class.lesson={game.open_foam.is_lesson()}
+    class.lesson={game.destination.is_lesson()}
     on.mount={double_click.watch()}
     on.pointerdown={double_click.note_press(event)}
     on.pointerup={double_click.note_release(event)}
@@ -64,7 +64,7 @@ view Masthead() {
 
   <header>
     <h1>"Counting Bubble Neighbors"</h1>
-    <p class="place">{game.open_foam.heading()}</p>
+    <p class="place">{game.destination.heading()}</p>
     <button class="ghost small" on.click={@is_choosing = true}>
       <Icon name={icons.bubbles}/>"Foams"
     </button>
@@ -72,7 +72,7 @@ view Masthead() {
       class="ghost icon small"
       aria-label="Copy link"
       data-tip="Copy link"
-      on.click={links.copy_link(game.open_foam)}
+      on.click={links.copy_link(game.destination)}
     >
       <Icon name={icons.link}/>
     </button>

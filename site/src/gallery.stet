@@ -70,6 +70,7 @@ view FreshShelf(on.choose) {
 
 view Thumbnail(foam: FoamId, turn: Int, on.choose) {
   live is_solved = game.has_solved(foam)
+  live is_open = game.destination == :foam(foam)
 
   // The browser gives a canvas back blank when its graphics restart.
   var is_blank = true
@@ -86,16 +87,15 @@ view Thumbnail(foam: FoamId, turn: Int, on.choose) {
   (label, caption) = match foam {
     :numbered(number) => ("Foam {number}", "{number}")
     :fresh(name) => (name.title(), name.title())
-    :single_digit_from(_) => panic("a foam is found before it's played")
   }
 
   <button
     class="plain"
     aria-label="{label}{if @is_solved { ", solved" } else { "" }}"
-    aria-current={foam == game.open_foam}
-    autofocus={foam == game.open_foam}
+    aria-current={@is_open}
+    autofocus={@is_open}
     on.click={
-      game.open(foam)
+      game.open(:foam(foam))
       on.choose()
     }
   >

@@ -6,6 +6,7 @@ import extra/undo { History }
 import ./blower
 import ./board { Board, Refusal }
 import ./catalog { FoamNumber }
+import ./destination { Destination }
 import ./dice { Dice }
 import ./foam_id { FoamId }
 import ./fresh { FoamSize, Name, last_number }
@@ -33,18 +34,35 @@ live last_fresh = storage.slot("last-fresh", "")
 live single_digits = storage.slot("single-digits", false)
 pub live wants_single_digits = @single_digits.value
 
-pub var open_foam = links.linked_foam() else last_used()
+// What the worker is asked for: the foam of one name, or a search from that name on.
+type Order = make(Name) | search(start: Name)
+type Stage = ready(FoamId, Recipe) | blowing(Order)
 
-// This is none while a fresh foam is being made.
-var recipe = known_recipe(@open_foam)
-pub live is_blowing = @recipe is none
-pub live level = if @recipe is some(known) { Level(known) } else { Level.empty() }
+var stage = stage_for(links.asked_for() else :foam(last_used()))
+pub live is_blowing = @stage is :blowing(_)
+pub live level = if @stage is :ready(_, recipe) { Level(recipe) } else { Level.empty() }
+
+// This is none until the foam can be played.
+pub live ready_foam: FoamId? = if @stage is :ready(foam, _) { foam } else { none }
+
+// What the heading and the address name, even while the foam is being made.
+pub live destination: Destination = match @stage {
+  :ready(foam, _) => :foam(foam)
+  :blowing(:make(name)) => :foam(:fresh(name))
+  :blowing(:search(start)) => :search(start)
+}
 
 // The code that makes foams is fetched when it's first needed, and that can fail.
 pub var is_stalled = false
 
-// Whether the foam was chosen in the page, and so will count as used once it's ready.
-var was_chosen = false
+// A button's foam counts as used once it's ready, and its search skips the foams that have a move.
+// An address does neither, since it has to lead to the same foam again after a move in that foam.
+table Opener | counts_as_used: Bool | skips_played: Bool {
+  address    | false                | false
+  button     | true                 | true
+}
+
+var opener = Opener.address
 
 pub var tool = Tool.pop
 
@@ -91,14 +109,13 @@ fn last_used() -> FoamId {
   :numbered(FoamNumber.of(@last_opened.value) else 1)
 }
 
-fn note_as_used() {
-  match @open_foam {
+fn note_as_used(foam: FoamId) {
+  match foam {
     :numbered(number) => {
       @last_opened.set(number)
       @last_fresh.set("")
     }
     :fresh(name) => @last_fresh.set(name.slug())
-    :single_digit_from(_) => panic("a foam is found before it's used")
   }
 }
 
@@ -106,7 +123,6 @@ pub fn known_recipe(foam: FoamId) -> Recipe? {
   match foam {
     :numbered(number) => catalog.recipe_for(number)
     :fresh(name) => @fresh_progress.recipe_for(name)
-    :single_digit_from(_) => none
   }
 }
 
@@ -114,28 +130,43 @@ pub fn board_for(foam: FoamId, puzzle: Puzzle) -> Board {
   match foam {
     :numbered(number) => @progress.board_for(number, puzzle)
     :fresh(name) => @fresh_progress.board_for(name, puzzle)
-    :single_digit_from(_) => Board(puzzle)
   }
 }
 
-fn saved_board() -> Board { board_for(@open_foam, @level.puzzle) }
+fn saved_board() -> Board {
+  if @ready_foam is some(foam) { board_for(foam, @level.puzzle) } else { Board(@level.puzzle) }
+}
 
 pub fn has_solved(foam: FoamId) -> Bool {
   match foam {
     :numbered(number) => @progress.solved.has(number)
     :fresh(name) => @fresh_progress.is_solved(name)
-    :single_digit_from(_) => false
   }
 }
 
-pub fn open(chosen: FoamId) {
-  @open_foam = chosen
-  @recipe = known_recipe(chosen)
-  @was_chosen = true
+fn stage_for(wanted: Destination) -> Stage {
+  match wanted {
+    :foam(:numbered(number)) => :ready(:numbered(number), catalog.recipe_for(number))
+    :foam(:fresh(name)) => if @fresh_progress.recipe_for(name) is some(recipe) {
+      :ready(:fresh(name), recipe)
+    } else {
+      :blowing(:make(name))
+    }
+    :search(start) => :blowing(:search(start))
+  }
+}
+
+pub fn open(chosen: Destination) {
+  @opener = :button
   links.dismiss_news()
   point_at(none)
-  if not @is_blowing { note_as_used() }
   router.replace(chosen.address())
+  enter(stage_for(chosen))
+}
+
+fn enter(next: Stage) {
+  @stage = next
+  if @opener.counts_as_used and next is :ready(foam, _) { note_as_used(foam) }
   catch_up()
 }
 
@@ -145,25 +176,19 @@ pub fn open_fresh(size: FoamSize) {
   @saved_fresh.read_again()
   name = @fresh_progress.unplayed_from(size, Dice.roll(last_number))
     else panic("a browser has no room to save every foam of a size")
-  open(if @wants_single_digits { :single_digit_from(name) } else { :fresh(name) })
+  open(if @wants_single_digits { :search(name) } else { :foam(:fresh(name)) })
 }
 
 // Opening another foam stops this task and its worker, so an abandoned foam never arrives.
 task blow {
-  run while @is_blowing
-  restart on @open_foam
+  restart on @stage
 
+  :blowing(order) = copy @stage else return
   @is_stalled = false
   loop {
-    if await make_in_worker(@open_foam) is some((name, made)) {
-      if @open_foam is :single_digit_from(_) {
-        @open_foam = :fresh(name)
-        router.replace(@open_foam.address())
-      }
-
-      @recipe = made
-      if @was_chosen { note_as_used() }
-      catch_up()
+    if await make_in_worker(order) is some((name, recipe)) {
+      if order is :search(_) { router.replace(FoamId.fresh(name).address()) }
+      enter(:ready(:fresh(name), recipe))
       return
     }
 
@@ -172,13 +197,11 @@ task blow {
   }
 }
 
-fn make_in_worker(foam: FoamId) -> (Name, Recipe)? {
-  match foam {
-    :numbered(_) => panic("only a fresh foam has to be made")
-    :fresh(name) => await worker.run(() => (name, blower.make(name)))
-    :single_digit_from(start) => {
-      // A link has to lead to the same foam again, even after a move has been made in it.
-      avoided: List<Name> = if @was_chosen { @fresh_progress.played.keys() } else { [] }
+fn make_in_worker(order: Order) -> (Name, Recipe)? {
+  match order {
+    :make(name) => await worker.run(() => (name, blower.make(name)))
+    :search(start) => {
+      avoided: List<Name> = if @opener.skips_played { @fresh_progress.played.keys() } else { [] }
       await worker.run(() => blower.make_single_digit(start, avoided))
     }
   }
@@ -323,12 +346,11 @@ fn after_change() {
   if @committed == saved_board() { return }
   links.dismiss_news()
   board = @committed
-  made_from = @recipe else panic("a foam that's being made has no walls to mark")
-  match @open_foam {
+  :ready(foam, recipe) = copy @stage else panic("a foam that's being made has no walls to mark")
+  match foam {
     :numbered(number) => @saved.change(it => it.note(number, board))
-    :fresh(name) => @saved_fresh.change(it => it.note(name, made_from, board))
-    :single_digit_from(_) => panic("a foam is found before it's played")
+    :fresh(name) => @saved_fresh.change(it => it.note(name, recipe, board))
   }
 
-  note_as_used()
+  note_as_used(foam)
 }
