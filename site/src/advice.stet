@@ -4,6 +4,8 @@ import ./catalog { foam_count }
 import ./destination { Destination }
 import ./foam_id { FoamId }
 import ./game
+import ./opening
+import ./saves
 
 // The first foams were chosen to suit their lessons.
 const lessons: List<(Text, Text)> = [
@@ -53,10 +55,10 @@ fn advice_for(destination: Destination) -> (Text, Text) {
 
 pub view Advice() {
   <section class="advice panel" class.won={game.is_solved} aria-label="Advice" aria-live="polite">
-    if game.is_solved and game.ready_foam is some(foam) {
+    if game.is_solved and opening.stage is :ready(foam, _) {
       <Congratulations foam={foam}/>
     } else {
-      (title, text) = advice_for(game.destination)
+      (title, text) = advice_for(opening.destination)
       <h2>{title}</h2>
       <p>{text}</p>
     }
@@ -66,16 +68,16 @@ pub view Advice() {
 view Congratulations(foam: FoamId) {
   <h2>"The foam has settled"</h2>
   match foam {
-    :numbered(number) => if game.progress.unsolved_after(number) is some(next) {
-      <p>"That’s {game.progress.solved.size} of {foam_count} solved."</p>
-      <NextFoam on.choose={game.open(:foam(:numbered(next)))}/>
+    :numbered(number) => if saves.progress.unsolved_after(number) is some(next) {
+      <p>"That’s {saves.progress.solved.size} of {foam_count} solved."</p>
+      <NextFoam on.choose={opening.open(:foam(:numbered(next)))}/>
     } else {
       <p>"That’s all {foam_count} of them. Next comes a fresh one."</p>
-      <NextFoam on.choose={game.open_fresh(:spindrift)}/>
+      <NextFoam on.choose={opening.open_fresh(:spindrift)}/>
     }
     :fresh(name) => {
-      <p>"That’s {game.fresh_progress.solved_count()} fresh solved."</p>
-      <NextFoam on.choose={game.open_fresh(name.size)}/>
+      <p>"That’s {saves.fresh_progress.solved_count()} fresh solved."</p>
+      <NextFoam on.choose={opening.open_fresh(name.size)}/>
     }
   }
 }

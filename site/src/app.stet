@@ -15,6 +15,7 @@ import ./hints
 import ./keys
 import ./links { News }
 import ./network_view { NetworkView }
+import ./opening
 import ./sound
 import ./speaker { Speaker, WebAudio }
 import ./status
@@ -36,7 +37,7 @@ view Page() {
 
   <main
     class="game"
-    class.lesson={game.destination.is_lesson()}
+    class.lesson={opening.destination.is_lesson()}
     on.mount={double_click.watch()}
     on.pointerdown={double_click.note_press(event)}
     on.pointerup={double_click.note_release(event)}
@@ -64,7 +65,7 @@ view Masthead() {
 
   <header>
     <h1>"Counting Bubble Neighbors"</h1>
-    <p class="place">{game.destination.heading()}</p>
+    <p class="place">{opening.destination.heading()}</p>
     <button class="ghost small" on.click={@is_choosing = true}>
       <Icon name={icons.bubbles}/>"Foams"
     </button>
@@ -72,7 +73,7 @@ view Masthead() {
       class="ghost icon small"
       aria-label="Copy link"
       data-tip="Copy link"
-      on.click={links.copy_link(game.destination)}
+      on.click={links.copy_link(opening.destination)}
     >
       <Icon name={icons.link}/>
     </button>
@@ -107,10 +108,10 @@ view Masthead() {
 
 view StatusLine() {
   <p id="status" role="status">
-    if game.is_blowing {
+    if opening.is_blowing {
       <span>
         "Blowing a fresh foam…"
-        if game.is_stalled { " It can’t start until there’s a connection." }
+        if opening.is_stalled { " It can’t start until there’s a connection." }
       </span>
       if links.news is some(news) { " " <LinkMessage news={news}/> }
     } else if links.news is some(news) {

@@ -6,6 +6,7 @@ import ./finale { settling_seconds }
 import ./foam_picture
 import ./game
 import ./highlights
+import ./opening
 import ./paint
 import ./point { Point }
 import ./rounding { Rounding, steps_to_settle }
@@ -32,9 +33,9 @@ fn place_of(event: PointerEvent) -> Point {
 }
 
 fn draw_game(pen: paint.Pen) {
-  foam_picture.draw_board(pen, game.level, game.shown)
-  if game.aimed_wall is some(wall) { highlights.draw_aim(pen, game.level, wall) }
-  if game.hint is some(hint) { highlights.draw_hint(pen, game.level, hint) }
+  foam_picture.draw_board(pen, opening.level, game.shown)
+  if game.aimed_wall is some(wall) { highlights.draw_aim(pen, opening.level, wall) }
+  if game.hint is some(hint) { highlights.draw_hint(pen, opening.level, hint) }
 }
 
 pub view FoamView() {
@@ -55,7 +56,7 @@ pub view FoamView() {
       draw_game(pen)
       @spray.advance(game.shown, now)
       if @spray.is_still() or prefers_stillness() { return }
-      @spray.draw(pen, game.level, now)
+      @spray.draw(pen, opening.level, now)
     }
   }
 
@@ -64,16 +65,16 @@ pub view FoamView() {
     restart on game.shown
 
     @drawn_soaps.clear()
-    var rounding = Rounding(Film(game.level.foam, game.shown.bubble_of))
+    var rounding = Rounding(Film(opening.level.foam, game.shown.bubble_of))
     start = await Window.next_frame()
     loop {
       elapsed = (await Window.next_frame() - start) / 1000.0
       seconds = if prefers_stillness() { settling_seconds } else { elapsed }
       rounding.advance_to((seconds / settling_seconds * F64(steps_to_settle)).to_int_clamped())
-      finale.draw(fresh_pen() else return, game.level, rounding.film, seconds)
+      finale.draw(fresh_pen() else return, opening.level, rounding.film, seconds)
 
       // Colors drift slowly, so the network is spared all but ten frames a second.
-      @drawn_soaps = finale.soaps_at(game.level, rounding.film, (seconds * 10.0).round() / 10.0)
+      @drawn_soaps = finale.soaps_at(opening.level, rounding.film, (seconds * 10.0).round() / 10.0)
       drawn = @redraws
       if prefers_stillness() { await until @redraws != drawn }
     }
@@ -118,7 +119,7 @@ pub view FoamView() {
 
   <canvas
     id="foam"
-    class.blowing={game.is_blowing}
+    class.blowing={opening.is_blowing}
     role="img"
     aria-label="The foam"
     on.mount={

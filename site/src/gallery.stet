@@ -7,17 +7,18 @@ import ./film { Film }
 import ./finale
 import ./foam_id { FoamId }
 import ./fresh { FoamSize }
-import ./game
 import ./level { Level }
+import ./opening
 import ./paint { Pen, tint }
 import ./rounding { Rounding }
+import ./saves
 import ./solver
 
 pub view Gallery(on.close) {
   <Dialog class="gallery" aria-label="Choose a foam" on.close={on.close()}>
     <header>
       <h2>"Foams"</h2>
-      <p>"{game.progress.solved.size} of {foam_count} solved"</p>
+      <p>"{saves.progress.solved.size} of {foam_count} solved"</p>
       <button class="ghost icon" aria-label="Close" on.click={on.close()}>
         <Icon name={icons.x}/>
       </button>
@@ -38,13 +39,13 @@ view FreshShelf(on.choose) {
   <section class="fresh" aria-label="Fresh">
     <header>
       <h3>"Fresh"</h3>
-      <p>"{game.fresh_progress.solved_count()} fresh solved"</p>
+      <p>"{saves.fresh_progress.solved_count()} fresh solved"</p>
     </header>
     <div class="sizes">
       for size in FoamSize.all {
         <button
           on.click={
-            game.open_fresh(size)
+            opening.open_fresh(size)
             on.choose()
           }
         >
@@ -55,13 +56,13 @@ view FreshShelf(on.choose) {
     <label>
       <input
         type="checkbox"
-        checked={game.wants_single_digits}
-        on.change={game.want_single_digits(checked)}
+        checked={saves.wants_single_digits}
+        on.change={saves.want_single_digits(checked)}
       />
       "Single digits only"
     </label>
     <div class="shelf">
-      for i, name in game.fresh_progress.recent key name.slug() {
+      for i, name in saves.fresh_progress.recent key name.slug() {
         <Thumbnail foam={:fresh(name)} turn={i} on.choose={on.choose()}/>
       }
     </div>
@@ -69,8 +70,8 @@ view FreshShelf(on.choose) {
 }
 
 view Thumbnail(foam: FoamId, turn: Int, on.choose) {
-  live is_solved = game.has_solved(foam)
-  live is_open = game.destination == :foam(foam)
+  live is_solved = saves.has_solved(foam)
+  live is_open = opening.destination == :foam(foam)
 
   // The browser gives a canvas back blank when its graphics restart.
   var is_blank = true
@@ -95,7 +96,7 @@ view Thumbnail(foam: FoamId, turn: Int, on.choose) {
     aria-current={@is_open}
     autofocus={@is_open}
     on.click={
-      game.open(:foam(foam))
+      opening.open(:foam(foam))
       on.choose()
     }
   >
@@ -113,7 +114,7 @@ fn draw(canvas: HTMLCanvasElement, foam: FoamId, turn: Int, is_solved: Bool) {
   // The pictures come one by one, since making them all at once would hold up the page.
   await sleep(20ms * turn)
   pen = paint.fresh_pen(canvas) else return
-  level = Level(game.known_recipe(foam) else return)
+  level = Level(saves.known_recipe(foam) else return)
   if is_solved { draw_solved(pen, level) } else { draw_unsolved(pen, level, foam) }
 }
 
@@ -127,7 +128,7 @@ fn draw_solved(pen: Pen, level: Level) {
 }
 
 fn draw_unsolved(pen: Pen, level: Level, foam: FoamId) {
-  board = game.board_for(foam, level.puzzle)
+  board = saves.board_for(foam, level.puzzle)
   film = Film(level.foam, board.bubble_of)
   for skin in film.skins {
     paint.soft_shape(pen, film.outlines(skin), 0.015)

@@ -3,6 +3,7 @@ import widgets/shortcuts { Command }
 import ./cursor { Heading }
 import ./game
 import ./moves { Tool }
+import ./opening
 
 pub type Action = go(Heading) | mark(Tool) | hint | undo | redo | cancel
 
@@ -24,7 +25,7 @@ pub fn perform(action: Action, is_repeat: Bool) {
   // back.
   if is_repeat and action is :hint | :mark(_) { return }
   match action {
-    :go(heading) => game.aim_at(cursor.next_wall(game.level.foam, game.aimed_wall, heading))
+    :go(heading) => game.aim_at(cursor.next_wall(opening.level.foam, game.aimed_wall, heading))
     :mark(tool) => game.mark_aimed_wall(tool)
     :hint => game.ask_for_hint()
     :undo => game.undo()

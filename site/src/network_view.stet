@@ -6,14 +6,15 @@ import ./foam_picture { soap_of }
 import ./foam_view
 import ./game
 import ./network { Link, Network, Node }
+import ./opening
 import ./paint { Pen, tint }
 import ./soap { Soap }
 
 pub view NetworkView() {
   // This counts the times that the canvas has been resized, or given back blank by the browser.
   var redraws = 0
-  live network = Network(game.level.foam, game.shown)
-  live numbers = game.level.puzzle.numbers
+  live network = Network(opening.level.foam, game.shown)
+  live numbers = opening.level.puzzle.numbers
 
   // Each contact is counted by the numbers at both of its ends.
   live needed = @numbers.sum(number => number else 0) / 2
@@ -33,7 +34,7 @@ pub view NetworkView() {
     <header>
       <h2>"Contacts"</h2>
       <p id="contacts">
-        if not game.is_blowing {
+        if not opening.is_blowing {
           "{@made} settled"
           if @to_blanks > 0 { " + {@to_blanks} to a ?" }
           " · {@needed} in the answer"
@@ -59,7 +60,7 @@ pub view NetworkView() {
 
 // Until the finale has drawn a bubble, it has its color of play.
 fn soap_showing(bubble: Int) -> Soap {
-  foam_view.finale_soaps.get(bubble) else soap_of(game.level, game.shown, bubble)
+  foam_view.finale_soaps.get(bubble) else soap_of(opening.level, game.shown, bubble)
 }
 
 fn draw_network(pen: Pen, soaps: Map<Int, Soap>, board: Board, network: Network, spotlit: [Int]) {

@@ -1,6 +1,7 @@
 // The buttons under the foam.
 import icons { Icon }
 import ./game
+import ./opening
 
 pub view Toolbar() {
   <div class="toolbar">
@@ -41,7 +42,7 @@ pub view Toolbar() {
     </button>
     <button
       class="hint"
-      disabled={game.is_solved or game.is_blowing}
+      disabled={game.is_solved or opening.is_blowing}
       on.click={game.ask_for_hint()}
     >
       <Icon name={icons.lightbulb}/>
