@@ -11,6 +11,7 @@ import ./foam_view { FoamView }
 import ./gallery { Gallery }
 import ./game
 import ./help { Help }
+import ./hinting
 import ./hints
 import ./keys
 import ./links { News }
@@ -118,7 +119,7 @@ view StatusLine() {
       <LinkMessage news={news}/>
     } else if game.refusal is some(refusal) {
       <span class="trouble">{status.explain(refusal)}</span>
-    } else if game.hint is some(hint) {
+    } else if hinting.hint is some(hint) {
       <span class="golden">{hints.explain(game.committed, hint)}</span>
     } else {
       <span class.trouble={not status.crowded_bubbles(game.shown).is_empty()}>

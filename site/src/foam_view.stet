@@ -1,11 +1,13 @@
 // The canvas that the foam is played on.
 import browser
+import ./aim
 import ./double_click
 import ./film { Film }
 import ./finale { settling_seconds }
 import ./foam_picture
 import ./game
 import ./highlights
+import ./hinting
 import ./opening
 import ./paint
 import ./point { Point }
@@ -34,8 +36,8 @@ fn place_of(event: PointerEvent) -> Point {
 
 fn draw_game(pen: paint.Pen) {
   foam_picture.draw_board(pen, opening.level, game.shown)
-  if game.aimed_wall is some(wall) { highlights.draw_aim(pen, opening.level, wall) }
-  if game.hint is some(hint) { highlights.draw_hint(pen, opening.level, hint) }
+  if aim.wall is some(wall) { highlights.draw_aim(pen, opening.level, wall) }
+  if hinting.hint is some(hint) { highlights.draw_hint(pen, opening.level, hint) }
 }
 
 pub view FoamView() {
@@ -48,7 +50,7 @@ pub view FoamView() {
 
   task draw_play {
     run while not game.is_solved
-    restart on game.shown, game.hint, game.aimed_wall, @redraws
+    restart on game.shown, hinting.hint, aim.wall, @redraws
 
     loop {
       now = await Window.next_frame()
@@ -101,12 +103,12 @@ pub view FoamView() {
     if event.button != main_button and event.button != other_button { return }
     game.set_pointer(event.id)
     wants_other_tool = event.button == other_button or event.shift
-    game.point_at(none)
+    aim.at_place(none)
     game.press_at(place_of(event), if wants_other_tool { game.tool.other() } else { game.tool })
   }
 
   fn follow(event: PointerEvent) {
-    if game.pointer is none and @fingers.is_empty() { game.point_at(place_of(event)) }
+    if game.pointer is none and @fingers.is_empty() { aim.at_place(place_of(event)) }
     if game.pointer == event.id { game.drag_to(place_of(event), pixel_of(event)) }
   }
 
@@ -131,7 +133,7 @@ pub view FoamView() {
     on.pointermove={follow(event)}
     on.pointerup={end(event)}
     on.pointercancel={end(event, is_canceled: true)}
-    on.pointerleave={game.point_at(none)}
+    on.pointerleave={aim.at_place(none)}
     on.contextmenu={event.prevent_default()}
   ></canvas>
 }

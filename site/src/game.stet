@@ -1,8 +1,9 @@
 // The board that's being played, and every way to change it.
 import extra/undo { History }
+import ./aim
 import ./board { Board, Refusal }
 import ./gesture { Gesture }
-import ./hints { Hint }
+import ./hinting
 import ./links
 import ./moves { Tool }
 import ./neighbors
@@ -15,30 +16,17 @@ pub var tool = Tool.pop
 
 // Why the last thing that the player tried wasn't allowed.
 pub var refusal: Refusal? = none
-pub var hint: Hint? = none
-
-// The wall that the mouse is over, or that the arrow keys have come to.
-pub var aimed_wall: Int? = none
 
 // The finger or the mouse that's down on the foam. It stays down even if its press is dropped.
 pub var pointer: Int? = none
 
 pub var committed = saved_board()
 
-// The cell that the mouse is over, or those on either side of the arrow keys' wall.
-var pointed_cells: List<Int> = []
 var press: Gesture? = none
 var history = History<Board>.new()
 
 // The board as it would be if the player let go now.
 pub live shown = @press?.board else @committed
-
-// The numbered bubbles that are pointed at, whose contacts stand out in the network.
-pub live spotlit = if @is_solved {
-  List<Int>()
-} else {
-  numbered_bubbles_at(@shown, @pointed_cells)
-}
 
 pub live is_solved = not opening.is_blowing and neighbors.is_solved(@committed)
 pub live is_untouched = @committed.marks.all(mark => mark == :faint)
@@ -46,7 +34,7 @@ pub live can_undo = @history.can_undo()
 pub live can_redo = @history.can_redo()
 
 // A solved foam ignores the player, so anything that was left over from play would stay for good.
-tested claim if @is_solved { @refusal is none and @hint is none and @press is none }
+tested claim if @is_solved { @refusal is none and hinting.hint is none and @press is none }
 
 // The board on the screen is the one that a reload would bring back.
 tested claim @committed == saved_board()
@@ -74,31 +62,8 @@ fn was_behind() -> Bool {
 
 pub fn choose_tool(chosen: Tool) { @tool = chosen }
 
-fn numbered_bubbles_at(board: Board, cells: [Int]) -> List<Int> {
-  cells.filter(cell => board.is_claimed(cell)).map(cell => board.bubble_of[cell])
-}
-
-pub fn point_at(place: Point?) {
-  @aimed_wall = none
-  @pointed_cells = []
-
-  // A finished foam has moved, so its cells are no longer where they were.
-  if place is some(spot) and not @is_solved {
-    @aimed_wall = opening.level.foam.wall_near(spot)
-    if opening.level.foam.cell_at(spot) is some(cell) { @pointed_cells = [cell] }
-  }
-}
-
-pub fn aim_at(wall: Int?) {
-  @aimed_wall = wall
-  @pointed_cells = []
-  if wall is some(i) {
-    @pointed_cells = [opening.level.puzzle.walls[i].a, opening.level.puzzle.walls[i].b]
-  }
-}
-
 pub fn mark_aimed_wall(chosen: Tool) {
-  wall = @aimed_wall else return
+  wall = aim.wall else return
   press_at(opening.level.foam.middle(wall), chosen)
   lift()
 }
@@ -153,23 +118,11 @@ pub fn redo() {
 
 pub fn start_over() { commit(Board(opening.level.puzzle)) }
 
-// Asking once gives a hint, and asking again makes its move.
-pub fn ask_for_hint() {
-  if @is_solved or opening.is_blowing { return }
-  links.dismiss_news()
-  cancel_press()
-  if @hint is some(given) {
-    commit(hints.follow(@committed, given) catch _ { panic("a hint keeps the rules") })
-  } else {
-    @hint = hints.hint_for(@committed)
-  }
-}
-
 fn sound_pops(next: Board) {
   if next.walls_lost_since(@shown).first() is some(wall) { sound.pop(wall) }
 }
 
-fn commit(next: Board) {
+pub fn commit(next: Board) {
   if was_behind() { return }
   sound_pops(next)
   cancel_press()
@@ -184,7 +137,7 @@ fn commit(next: Board) {
 // false.
 fn leave_old_board() {
   cancel_press()
-  @hint = none
+  hinting.forget()
 }
 
 fn after_change() {

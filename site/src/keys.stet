@@ -1,7 +1,9 @@
 // The keyboard's shortcuts.
 import widgets/shortcuts { Command }
+import ./aim
 import ./cursor { Heading }
 import ./game
+import ./hinting
 import ./moves { Tool }
 import ./opening
 
@@ -25,14 +27,14 @@ pub fn perform(action: Action, is_repeat: Bool) {
   // back.
   if is_repeat and action is :hint | :mark(_) { return }
   match action {
-    :go(heading) => game.aim_at(cursor.next_wall(opening.level.foam, game.aimed_wall, heading))
+    :go(heading) => aim.at_wall(cursor.next_wall(opening.level.foam, aim.wall, heading))
     :mark(tool) => game.mark_aimed_wall(tool)
-    :hint => game.ask_for_hint()
+    :hint => hinting.ask()
     :undo => game.undo()
     :redo => game.redo()
     :cancel => {
       game.cancel_press()
-      game.aim_at(none)
+      aim.at_wall(none)
     }
   }
 }

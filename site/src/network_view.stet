@@ -1,6 +1,7 @@
 // The side view, which draws each settled contact as one line.
 import browser
 import math { tau }
+import ./aim
 import ./board { Board }
 import ./foam_picture { soap_of }
 import ./foam_view
@@ -22,12 +23,12 @@ pub view NetworkView() {
   live to_blanks = @network.links.size - @made
 
   task draw {
-    restart on @network, game.spotlit, foam_view.finale_soaps, @redraws
+    restart on @network, aim.spotlit, foam_view.finale_soaps, @redraws
 
     await next_draw()
     pen = paint.fresh_pen(document.element("canvas#network")) else return
     soaps = Map.of(@network.nodes, node => (node.bubble, soap_showing(node.bubble)))
-    draw_network(pen, soaps, game.shown, @network, game.spotlit)
+    draw_network(pen, soaps, game.shown, @network, aim.spotlit)
   }
 
   <section class="network panel" aria-label="Contacts">

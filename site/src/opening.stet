@@ -1,6 +1,7 @@
 // Which foam is open, and the worker that makes a fresh one.
 import router
 import worker
+import ./aim
 import ./blower
 import ./catalog
 import ./destination { Destination }
@@ -54,7 +55,7 @@ fn stage_for(wanted: Destination) -> Stage {
 pub fn open(chosen: Destination) {
   @opener = :button
   links.dismiss_news()
-  game.point_at(none)
+  aim.at_place(none)
   router.replace(chosen.address())
   enter(stage_for(chosen))
 }

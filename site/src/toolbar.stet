@@ -1,6 +1,7 @@
 // The buttons under the foam.
 import icons { Icon }
 import ./game
+import ./hinting
 import ./opening
 
 pub view Toolbar() {
@@ -40,13 +41,9 @@ pub view Toolbar() {
     >
       <Icon name={icons.rotate_ccw}/>
     </button>
-    <button
-      class="hint"
-      disabled={game.is_solved or opening.is_blowing}
-      on.click={game.ask_for_hint()}
-    >
+    <button class="hint" disabled={game.is_solved or opening.is_blowing} on.click={hinting.ask()}>
       <Icon name={icons.lightbulb}/>
-      if game.hint is none { "Hint" } else { "Do it" }
+      if hinting.hint is none { "Hint" } else { "Do it" }
     </button>
   </div>
 }

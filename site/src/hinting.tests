@@ -1,5 +1,7 @@
+// Hints in the page: their words, the star and the rings, and how long they last.
 import test_tabs { TestColor }
 import ./playing { Player, play }
+import ./point { Point }
 
 with test_tabs
 

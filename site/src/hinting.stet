@@ -1,0 +1,21 @@
+// The hint that's showing. hints.stet works out what it is.
+import ./game
+import ./hints { Hint }
+import ./links
+import ./opening
+
+pub var hint: Hint? = none
+
+// Asking once gives a hint, and asking again makes its move.
+pub fn ask() {
+  if game.is_solved or opening.is_blowing { return }
+  links.dismiss_news()
+  game.cancel_press()
+  if @hint is some(given) {
+    game.commit(hints.follow(game.committed, given) catch _ { panic("a hint keeps the rules") })
+  } else {
+    @hint = hints.hint_for(game.committed)
+  }
+}
+
+pub fn forget() { @hint = none }
