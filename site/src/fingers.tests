@@ -1,6 +1,6 @@
 // More than one finger on the foam. test/pinch.mjs checks that the page zooms.
 import random { Rng }
-import test_tabs { css }
+import test_tabs { BrowserTab, css }
 import ./catalog { foam_count }
 import ./playing { Player, play }
 import ./point { Point }
@@ -84,20 +84,33 @@ test "a stray finger leaves the mouse's drag alone" {
   expect player.status() == "2 cells still need a number." and player.saved_marks(:popped) == 1
 }
 
-fn anywhere(edit rng: Rng) -> Point { Point { x: rng.float() - 0.5, y: rng.float() - 0.5 } }
+// Two fingers that slide really zoom the page, and the foam's box is then reported as zoomed,
+// though a finger's place isn't. So this takes the middle, in pixels, as it was measured before any
+// touch.
+fn anywhere(middle: Point, edit rng: Rng) -> Point {
+  middle.plus(Point { x: rng.float() - 0.5, y: rng.float() - 0.5 }.times(middle.x / 1.04))
+}
+
+fn land(tab: BrowserTab, pixel: Point, finger: Int = 1) {
+  tab.finger_down(css("#foam"), pixel.x, pixel.y, finger: finger)
+}
+
+fn slide(tab: BrowserTab, pixel: Point, finger: Int = 1) {
+  tab.finger_move(css("#foam"), pixel.x, pixel.y, finger: finger)
+}
 
 // Fingers land, slide and lift in any order, until none is left on the foam.
-fn fumble(player: Player, take down: List<Int>, edit rng: Rng) {
+fn fumble(tab: BrowserTab, middle: Point, take down: List<Int>, edit rng: Rng) {
   while not down.is_empty() {
     finger = rng.between(1, 3)
     if not down.has(finger) {
       if rng.chance(0.5) { continue }
-      player.finger_down(anywhere(edit rng), finger: finger)
+      land(tab, anywhere(middle, edit rng), finger: finger)
       down.push(finger)
     } else if rng.chance(0.3) {
-      player.finger_move(anywhere(edit rng), finger: finger)
+      slide(tab, anywhere(middle, edit rng), finger: finger)
     } else {
-      player.tab.finger_up(finger: finger)
+      tab.finger_up(finger: finger)
       down.retain(other => other != finger)
     }
   }
@@ -114,19 +127,20 @@ test "no touch with several fingers changes the marks, and one finger plays afte
   (tab, beside) = (player.tab, css("#status"))
   tab.resize(390, 780)
   tab.click(tool)
+  middle = player.pixel(Point {})
   for _ in 0..6 {
     (saved, status) = (tab.stored(:local, "progress"), player.status())
-    player.finger_down(anywhere(edit rng))
-    if rng.chance(0.5) { player.finger_move(anywhere(edit rng)) }
+    land(tab, anywhere(middle, edit rng))
+    if rng.chance(0.5) { slide(tab, anywhere(middle, edit rng)) }
     if second == :on_the_foam {
-      player.finger_down(anywhere(edit rng), finger: 2)
-      fumble(player, [1, 2], edit rng)
+      land(tab, anywhere(middle, edit rng), finger: 2)
+      fumble(tab, middle, [1, 2], edit rng)
     } else {
       tab.finger_down(beside, 100.0, 10.0, finger: 2)
       if second == :sliding_beside_it {
         tab.finger_move(beside, 100.0, 200.0, finger: 2)
       } else {
-        player.finger_move(anywhere(edit rng))
+        slide(tab, anywhere(middle, edit rng))
       }
 
       for finger in rng.sample([1, 2], 2) { tab.finger_up(finger: finger) }
