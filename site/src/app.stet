@@ -6,7 +6,6 @@ import widgets/tooltips { Tooltips }
 import ./advice { Advice }
 import ./copier { BrowserClipboard, Copier }
 import ./dice { Dice, FairDice }
-import ./double_click
 import ./foam_view { FoamView }
 import ./gallery { Gallery }
 import ./game
@@ -17,6 +16,7 @@ import ./keys
 import ./links { News }
 import ./network_view { NetworkView }
 import ./opening
+import ./press { WatchedMain }
 import ./sound
 import ./speaker { Speaker, WebAudio }
 import ./status
@@ -36,12 +36,9 @@ claim never uses Speaker except [sound.play]
 view Page() {
   var listener = shortcuts.Listener()
 
-  <main
+  <WatchedMain
     class="game"
     class.lesson={opening.destination.is_lesson()}
-    on.mount={double_click.watch()}
-    on.pointerdown={double_click.note_press(event)}
-    on.pointerup={double_click.note_release(event)}
     on.keydown={
       if @listener.press(event, keys.commands) is some(action) {
         keys.perform(action, event.repeat)
@@ -57,7 +54,7 @@ view Page() {
     </section>
     <NetworkView/>
     <Tooltips/>
-  </main>
+  </WatchedMain>
 }
 
 view Masthead() {
@@ -101,7 +98,7 @@ view Masthead() {
     <Gallery
       on.close={
         @is_choosing = false
-        double_click.note_gallery_closed()
+        press.note_gallery_closed()
       }
     />
   }
@@ -117,7 +114,7 @@ view StatusLine() {
       if links.news is some(news) { " " <LinkMessage news={news}/> }
     } else if links.news is some(news) {
       <LinkMessage news={news}/>
-    } else if game.refusal is some(refusal) {
+    } else if press.refusal is some(refusal) {
       <span class="trouble">{status.explain(refusal)}</span>
     } else if hinting.hint is some(hint) {
       <span class="golden">{hints.explain(game.committed, hint)}</span>

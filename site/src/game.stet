@@ -1,32 +1,24 @@
-// The board that's being played, and every way to change it.
+// The board that's being played, and its Undo. Every change to that board is made here.
+//
+// The first board comes from opening.stet and saves.stet, which import this file in turn. So that
+// they start first, a view has to import this file before either of them.
 import extra/undo { History }
-import ./aim
-import ./board { Board, Refusal }
-import ./gesture { Gesture }
+import ./board { Board }
 import ./hinting
 import ./links
-import ./moves { Tool }
 import ./neighbors
 import ./opening
-import ./point { Point }
+import ./press
 import ./saves
 import ./sound
 
-pub var tool = Tool.pop
-
-// Why the last thing that the player tried wasn't allowed.
-pub var refusal: Refusal? = none
-
-// The finger or the mouse that's down on the foam. It stays down even if its press is dropped.
-pub var pointer: Int? = none
+type Change = move(Board) | undo | redo
 
 pub var committed = saved_board()
-
-var press: Gesture? = none
 var history = History<Board>.new()
 
 // The board as it would be if the player let go now.
-pub live shown = @press?.board else @committed
+pub live shown = press.board else @committed
 
 pub live is_solved = not opening.is_blowing and neighbors.is_solved(@committed)
 pub live is_untouched = @committed.marks.all(mark => mark == :faint)
@@ -34,7 +26,9 @@ pub live can_undo = @history.can_undo()
 pub live can_redo = @history.can_redo()
 
 // A solved foam ignores the player, so anything that was left over from play would stay for good.
-tested claim if @is_solved { @refusal is none and hinting.hint is none and @press is none }
+tested claim if @is_solved {
+  press.refusal is none and hinting.hint is none and press.board is none
+}
 
 // The board on the screen is the one that a reload would bring back.
 tested claim @committed == saved_board()
@@ -53,96 +47,55 @@ pub fn catch_up() {
   leave_old_board()
 }
 
-// A tab can miss another's save. A change to the board that it last saw would then erase that work.
-fn was_behind() -> Bool {
-  seen = copy @committed
-  saves.read_again()
-  @committed != seen
-}
-
-pub fn choose_tool(chosen: Tool) { @tool = chosen }
-
-pub fn mark_aimed_wall(chosen: Tool) {
-  wall = aim.wall else return
-  press_at(opening.level.foam.middle(wall), chosen)
-  lift()
-}
-
-pub fn set_pointer(id: Int?) { @pointer = id }
-
-pub fn press_at(place: Point, chosen: Tool) {
-  if @is_solved { return }
-  @press = Gesture(opening.level.foam, @committed, chosen, place)
-}
-
-pub fn drag_to(place: Point, pixel: F64) {
-  var moved = @press else return
-  moved.move_to(opening.level.foam, place, pixel)
-  sound_pops(moved.board)
-  @refusal = moved.refusal
-  if moved.board != @committed or moved.refusal is not none { links.dismiss_news() }
-  @press = moved
-}
-
-pub fn lift() {
-  var ended = copy @press else return
-  ended.lift(opening.level.foam)
-  commit(ended.board)
-  if not @is_solved { @refusal = ended.refusal }
-  if ended.refusal is not none { links.dismiss_news() }
-}
-
-pub fn cancel_press() {
-  @press = none
-  @refusal = none
-}
-
-// Until the player lets go of the foam, Undo and Redo only drop the press, however often they come.
-fn dropped_press() -> Bool {
-  if @pointer is none { return false }
-  cancel_press()
-  true
-}
-
-pub fn undo() {
-  if dropped_press() or was_behind() { return }
-  @history.undo(edit @committed)
-  after_change()
-}
-
-pub fn redo() {
-  if dropped_press() or was_behind() { return }
-  @history.redo(edit @committed)
-  after_change()
-}
+pub fn commit(next: Board) { attempt(:move(next)) }
 
 pub fn start_over() { commit(Board(opening.level.puzzle)) }
 
-fn sound_pops(next: Board) {
-  if next.walls_lost_since(@shown).first() is some(wall) { sound.pop(wall) }
+// Until the player lets go of the foam, Undo and Redo only drop the press, however often they come.
+pub fn undo() {
+  if press.is_held { press.drop() } else { attempt(:undo) }
 }
 
-pub fn commit(next: Board) {
-  if was_behind() { return }
-  sound_pops(next)
-  cancel_press()
-  if next == @committed { return }
-  @history.record(@committed)
-  @committed = next
-  after_change()
-  if @is_solved { sound.fanfare() }
+pub fn redo() {
+  if press.is_held { press.drop() } else { attempt(:redo) }
+}
+
+// A tab can miss another's save. A change to the board that it last saw would then erase that work,
+// so it catches up instead.
+fn attempt(change: Change) {
+  seen = copy @committed
+  saves.read_again()
+  if @committed != seen { return }
+
+  match change {
+    :move(next) => {
+      sound_pops(next)
+      press.drop()
+      if next == @committed { return }
+      @history.record(@committed)
+      @committed = next
+    }
+    :undo => @history.undo(edit @committed)
+    :redo => @history.redo(edit @committed)
+  }
+
+  leave_old_board()
+  save_board()
+  if change is :move(_) and @is_solved { sound.fanfare() }
+}
+
+pub fn sound_pops(next: Board) {
+  if next.walls_lost_since(@shown).first() is some(wall) { sound.pop(wall) }
 }
 
 // A press that began on the old board would bring that back when it ended, and its hint may be
 // false.
 fn leave_old_board() {
-  cancel_press()
+  press.drop()
   hinting.forget()
 }
 
-fn after_change() {
-  leave_old_board()
-
+fn save_board() {
   // The keys for Undo and Redo work even with nothing to undo, and that's no move.
   if @committed == saved_board() { return }
   links.dismiss_news()

@@ -3,6 +3,7 @@ import ./game
 import ./hints { Hint }
 import ./links
 import ./opening
+import ./press
 
 pub var hint: Hint? = none
 
@@ -10,7 +11,7 @@ pub var hint: Hint? = none
 pub fn ask() {
   if game.is_solved or opening.is_blowing { return }
   links.dismiss_news()
-  game.cancel_press()
+  press.drop()
   if @hint is some(given) {
     game.commit(hints.follow(game.committed, given) catch _ { panic("a hint keeps the rules") })
   } else {

@@ -6,6 +6,7 @@ import ./game
 import ./hinting
 import ./moves { Tool }
 import ./opening
+import ./press
 
 pub type Action = go(Heading) | mark(Tool) | hint | undo | redo | cancel
 
@@ -28,12 +29,12 @@ pub fn perform(action: Action, is_repeat: Bool) {
   if is_repeat and action is :hint | :mark(_) { return }
   match action {
     :go(heading) => aim.at_wall(cursor.next_wall(opening.level.foam, aim.wall, heading))
-    :mark(tool) => game.mark_aimed_wall(tool)
+    :mark(tool) => press.tap_aimed_wall(tool)
     :hint => hinting.ask()
     :undo => game.undo()
     :redo => game.redo()
     :cancel => {
-      game.cancel_press()
+      press.drop()
       aim.at_wall(none)
     }
   }

@@ -3,14 +3,15 @@ import icons { Icon }
 import ./game
 import ./hinting
 import ./opening
+import ./press
 
 pub view Toolbar() {
   <div class="toolbar">
     <div class="segmented" role="group" aria-label="Tool">
-      <button aria-pressed={game.tool == :pop} on.click={game.choose_tool(:pop)}>
+      <button aria-pressed={press.tool == :pop} on.click={press.choose_tool(:pop)}>
         <Icon name={icons.sparkle}/>"Pop"
       </button>
-      <button aria-pressed={game.tool == :keep} on.click={game.choose_tool(:keep)}>
+      <button aria-pressed={press.tool == :keep} on.click={press.choose_tool(:keep)}>
         <Icon name={icons.slash}/>"Keep"
       </button>
     </div>
