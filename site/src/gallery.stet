@@ -13,6 +13,7 @@ import ./paint { Pen, tint }
 import ./rounding { Rounding }
 import ./saves
 import ./solver
+import ./surface { surface }
 
 pub view Gallery(on.close) {
   <Dialog class="gallery" aria-label="Choose a foam" on.close={on.close()}>
@@ -73,16 +74,17 @@ view Thumbnail(foam: FoamId, turn: Int, on.choose) {
   live is_solved = saves.has_solved(foam)
   live is_open = opening.destination == :foam(foam)
 
-  // The browser gives a canvas back blank when its graphics restart.
-  var is_blank = true
+  // A picture isn't drawn again for a new size, since there are so many.
+  live canvas = surface(follows_size: false)
 
-  fn keep_drawn(canvas: HTMLCanvasElement) {
-    canvas.on_contextrestored(_ => @is_blank = true)
-    loop {
-      @is_blank = false
-      await draw(canvas, foam, turn, @is_solved)
-      await until @is_blank
-    }
+  task keep_drawn {
+    restart on @is_solved, @canvas.redraws
+
+    await next_draw()
+
+    // The pictures come one by one, since making them all at once would hold up the page.
+    await sleep(20ms * turn)
+    draw(@canvas.wipe() else return, foam, @is_solved)
   }
 
   (label, caption) = match foam {
@@ -100,20 +102,17 @@ view Thumbnail(foam: FoamId, turn: Int, on.choose) {
       on.choose()
     }
   >
-    <canvas key={@is_solved} on.mount={await keep_drawn(element)}></canvas>
+    <canvas key={@is_solved} on.mount={@canvas.attach(element)}></canvas>
     <span>
       {caption} if @is_solved { <Icon name={icons.check}/> }
     </span>
   </button>
 }
 
-fn draw(canvas: HTMLCanvasElement, foam: FoamId, turn: Int, is_solved: Bool) {
+fn draw(pen: Pen, foam: FoamId, is_solved: Bool) {
   // The picture of an unsolved foam can't give its answer away, since that's never worked out.
   claim before solver.solve(_) { is_solved }
 
-  // The pictures come one by one, since making them all at once would hold up the page.
-  await sleep(20ms * turn)
-  pen = paint.fresh_pen(canvas) else return
   level = Level(saves.known_recipe(foam) else return)
   if is_solved { draw_solved(pen, level) } else { draw_unsolved(pen, level, foam) }
 }

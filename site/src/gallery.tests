@@ -159,6 +159,11 @@ test "the Fresh shelf shows the twelve last played, and an older one comes back 
     == [true, true, false]
 }
 
+fn expect_in_color(player: Player, label: Str) {
+  soaps = colors_in(player, label, player.level.puzzle.cells().map(cell => player.cell(cell)))
+  expect soaps.all(soap => max(soap.r, max(soap.g, soap.b)) - min(soap.r, min(soap.g, soap.b)) > 50)
+}
+
 test "a fresh foam's picture shows the player's bubbles, and its answer once it has been solved" {
   set_time_limit(180s)
   player = play_fresh("suds-7")
@@ -177,7 +182,18 @@ test "a fresh foam's picture shows the player's bubbles, and its answer once it 
   player.solve()
   tab.click("Start over")
   open_gallery(player)
-  soaps = colors_in(player, "Suds 7", board.puzzle.cells().map(cell => player.cell(cell)))
-  expect soaps.all(soap => max(soap.r, max(soap.g, soap.b)) - min(soap.r, min(soap.g, soap.b)) > 50)
+  expect_in_color(player, "Suds 7")
   expect tab.is_visible("Suds 7, solved") and not tab.is_visible("Foam 7, solved")
+}
+
+test "the first picture on the shelf shows its answer when another tab solves its foam" {
+  set_time_limit(120s)
+  (player, other) = (play_fresh("suds-7"), play_fresh("suds-7"))
+  player.tab.set_reduced_motion(true)
+  player.solve(count: 1)
+  open_gallery(player)
+  other.tab.click("Start over")
+  other.solve()
+  wait(1s)
+  expect_in_color(player, "Suds 7")
 }

@@ -3,17 +3,16 @@ import browser
 import math { tau }
 import ./aim
 import ./board { Board }
-import ./foam_picture { soap_of }
-import ./foam_view
+import ./bubble_colors
 import ./game
 import ./network { Link, Network, Node }
 import ./opening
 import ./paint { Pen, tint }
 import ./soap { Soap }
+import ./surface { surface }
 
 pub view NetworkView() {
-  // This counts the times that the canvas has been resized, or given back blank by the browser.
-  var redraws = 0
+  live canvas = surface()
   live network = Network(opening.level.foam, game.shown)
   live numbers = opening.level.puzzle.numbers
 
@@ -23,11 +22,11 @@ pub view NetworkView() {
   live to_blanks = @network.links.size - @made
 
   task draw {
-    restart on @network, aim.spotlit, foam_view.finale_soaps, @redraws
+    restart on @network, aim.spotlit, bubble_colors.in_finale, @canvas.redraws
 
     await next_draw()
-    pen = paint.fresh_pen(document.element("canvas#network")) else return
-    soaps = Map.of(@network.nodes, node => (node.bubble, soap_showing(node.bubble)))
+    pen = @canvas.wipe() else return
+    soaps = Map.of(@network.nodes, node => (node.bubble, bubble_colors.soap_showing(node.bubble)))
     draw_network(pen, soaps, game.shown, @network, aim.spotlit)
   }
 
@@ -46,10 +45,7 @@ pub view NetworkView() {
       id="network"
       role="img"
       aria-label="The network of settled contacts"
-      on.mount={
-        ResizeObserver(_ => @redraws += 1).observe(element)
-        element.on_contextrestored(_ => @redraws += 1)
-      }
+      on.mount={@canvas.attach(element)}
     ></canvas>
     <ul class="sr-only">
       for node in @network.nodes {
@@ -57,11 +53,6 @@ pub view NetworkView() {
       }
     </ul>
   </section>
-}
-
-// Until the finale has drawn a bubble, it has its color of play.
-fn soap_showing(bubble: Int) -> Soap {
-  foam_view.finale_soaps.get(bubble) else soap_of(opening.level, game.shown, bubble)
 }
 
 fn draw_network(pen: Pen, soaps: Map<Int, Soap>, board: Board, network: Network, spotlit: [Int]) {

@@ -9,8 +9,8 @@ pub const half_view = 1.04
 
 pub type Pen = CanvasRenderingContext2D
 
-// Wipes a canvas, and gives it as many pixels as it has on the screen.
-pub fn fresh_pen(canvas: HTMLCanvasElement) -> Pen? {
+// Wipes a canvas, gives it as many pixels as it has on the screen, and returns a pen for it.
+pub fn wipe(canvas: HTMLCanvasElement) -> Pen? {
   size = (F64(canvas.client_width) * window.device_pixel_ratio).round().to_int_clamped(1, 2400)
   if canvas.width != size or canvas.height != size {
     canvas.width = size
