@@ -3,6 +3,7 @@ import icons { Icon }
 import site
 import widgets/shortcuts
 import widgets/tooltips { Tooltips }
+import ./addresses { News }
 import ./advice { Advice }
 import ./copier { BrowserClipboard, Copier }
 import ./dice { Dice, FairDice }
@@ -13,7 +14,6 @@ import ./help { Help }
 import ./hinting
 import ./hints
 import ./keys
-import ./links { News }
 import ./network_view { NetworkView }
 import ./opening
 import ./press { WatchedMain }
@@ -71,7 +71,7 @@ view Masthead() {
       class="ghost icon small"
       aria-label="Copy link"
       data-tip="Copy link"
-      on.click={links.copy_link(opening.destination)}
+      on.click={addresses.copy_link(opening.destination)}
     >
       <Icon name={icons.link}/>
     </button>
@@ -111,8 +111,8 @@ view StatusLine() {
         "Blowing a fresh foam…"
         if opening.is_stalled { " It can’t start until there’s a connection." }
       </span>
-      if links.news is some(news) { " " <LinkMessage news={news}/> }
-    } else if links.news is some(news) {
+      if addresses.news is some(news) { " " <LinkMessage news={news}/> }
+    } else if addresses.news is some(news) {
       <LinkMessage news={news}/>
     } else if press.refusal is some(refusal) {
       <span class="trouble">{status.explain(refusal)}</span>

@@ -66,8 +66,8 @@ fn film_at(player: Player, answer: Board, seconds: F64) -> Film {
 // The colors of a node's lines, just outside its rim.
 fn line_colors(player: Player, network: Network, bubble: Int) -> List<TestColor> {
   place = network.place_of(bubble)
-  network.links.filter(link => link.from == bubble or link.to == bubble).map(link => {
-    path = List.filled_by(400, i => point_on(network, link, F64(i) / 400.0))
+  network.lines.filter(line => line.from == bubble or line.to == bubble).map(line => {
+    path = List.filled_by(400, i => point_on(network, line, F64(i) / 400.0))
     outside = path.filter(point => point.distance_to(place) > 1.2 * network.node_radius)
     nearest = outside.min_by(point => point.distance_to(place)) else panic("a line has length")
     color_now(player, "#network", nearest)
@@ -89,8 +89,8 @@ fn expect_in_step(player: Player, seconds: F64) {
   }
 
   // Each line blends toward the node at its far end.
-  for line in line_colors(player, network, fifteen.bubble) {
-    expect line.a > 0 and degrees_apart(line, node_color(player, network, fifteen.bubble)) < 45.0
+  for color in line_colors(player, network, fifteen.bubble) {
+    expect color.a > 0 and degrees_apart(color, node_color(player, network, fifteen.bubble)) < 45.0
   }
 }
 

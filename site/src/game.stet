@@ -3,9 +3,9 @@
 // The first board comes from opening.stet and saves.stet, which import this file in turn. So that
 // they start first, a view has to import this file before either of them.
 import extra/undo { History }
+import ./addresses
 import ./board { Board }
 import ./hinting
-import ./links
 import ./neighbors
 import ./opening
 import ./press
@@ -98,7 +98,7 @@ fn leave_old_board() {
 fn save_board() {
   // The keys for Undo and Redo work even with nothing to undo, and that's no move.
   if @committed == saved_board() { return }
-  links.dismiss_news()
+  addresses.dismiss_news()
   :ready(foam, recipe) = opening.stage else panic("a foam that's being made has no walls to mark")
   saves.note_move(foam, recipe, @committed)
 }

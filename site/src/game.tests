@@ -89,7 +89,7 @@ test "the last unsolved foam leads on to a fresh Spindrift" {
   expect player.heading().starts_with("Fresh · Spindrift ")
 }
 
-test "progress that can't be read gives a fresh game" {
+test "progress that can't be read gives a new game" {
   player = play(1)
   player.tab.store(:local, "progress", each("soap", `{"marks":[[1,["burst"]]]}`))
   player.tab.reload()

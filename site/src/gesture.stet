@@ -72,18 +72,18 @@ fn Gesture.drag_over(edit self, foam: Foam, place: Point) {
   claim spares_kept_walls(old @board, @board)
 
   match @tool {
-    :pop => @blow_toward(foam, place)
+    :pop => @grow_toward(foam, place)
     :keep => @keep_walls_at(foam, place)
   }
 }
 
-fn Gesture.blow_toward(edit self, foam: Foam, place: Point) {
+fn Gesture.grow_toward(edit self, foam: Foam, place: Point) {
   // Brushing past a corner isn't entering its cell.
   if foam.wall_near(place, within: wall_margin) is not none { return }
   cell = foam.cell_at(place) else return
   source = @source else cell
   @source = source
-  @board = moves.blow(@board, source, cell)
+  @board = moves.grow(@board, source, cell)
   @refusal = none
 }
 

@@ -1,7 +1,7 @@
 // The hint that's showing. hints.stet works out what it is.
+import ./addresses
 import ./game
 import ./hints { Hint }
-import ./links
 import ./opening
 import ./press
 
@@ -10,7 +10,7 @@ pub var hint: Hint? = none
 // Asking once gives a hint, and asking again makes its move.
 pub fn ask() {
   if game.is_solved or opening.is_blowing { return }
-  links.dismiss_news()
+  addresses.dismiss_news()
   press.drop()
   if @hint is some(given) {
     game.commit(hints.follow(game.committed, given) catch _ { panic("a hint keeps the rules") })

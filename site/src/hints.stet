@@ -60,6 +60,6 @@ fn ringed(board: Board, bubbles: [Int]) -> Text {
 pub fn follow(board: Board, hint: Hint) -> Board {
   match hint {
     :wrong_wall(wall) => board.with_mark(wall, :faint)
-    :forced(step) => moves.blow(board, step.bubble, step.cell)
+    :forced(step) => moves.grow(board, step.bubble, step.cell)
   }
 }

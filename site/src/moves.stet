@@ -47,7 +47,7 @@ pub spec fn spares_kept_walls(before: Board, after: Board) -> Bool {
 
 // Grows the bubble that `source` is in by one cell, if there's a faint wall between them. A
 // numbered bubble can take a blank cell from another.
-pub fn blow(board: Board, source: Int, cell: Int) -> Board {
+pub fn grow(board: Board, source: Int, cell: Int) -> Board {
   claim if succeeds { spares_kept_walls(board, result) }
 
   if board.bubble_of[source] == board.bubble_of[cell] { return board }

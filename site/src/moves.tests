@@ -17,14 +17,14 @@ test "a wall that a bubble has flowed round can't be popped or kept" {
 
 test "a bubble grows through a faint wall, but not through a kept one or a corner" {
   board = played("1./..", kept: [(0, 2)])
-  expect blow(board, 0, 1).bubble_of == [0, 0, 2, 3]
-  expect blow(board, 0, 2) == board and blow(board, 0, 3) == board
+  expect grow(board, 0, 1).bubble_of == [0, 0, 2, 3]
+  expect grow(board, 0, 2) == board and grow(board, 0, 3) == board
 }
 
 test "a bubble can take another's blank cell, but not its number" {
-  taken = blow(played("1.1", popped: [(1, 2)]), 0, 1)
+  taken = grow(played("1.1", popped: [(1, 2)]), 0, 1)
   expect taken.bubble_of == [0, 0, 2]
-  expect blow(taken, 0, 2) fails Refusal.two_numbers
+  expect grow(taken, 0, 2) fails Refusal.two_numbers
 }
 
 test "a bubble that loses a cell holds together where it can" {
@@ -40,8 +40,8 @@ fn made(board: Board, move: Move) -> Board {
   walls = board.puzzle.walls
   match move {
     :tap(i, tool) => toggle(board, Int(i) % walls.size, tool)
-    :drag(i) => blow(board, walls[Int(i) % walls.size].a, walls[Int(i) % walls.size].b)
-    :drag_back(i) => blow(board, walls[Int(i) % walls.size].b, walls[Int(i) % walls.size].a)
+    :drag(i) => grow(board, walls[Int(i) % walls.size].a, walls[Int(i) % walls.size].b)
+    :drag_back(i) => grow(board, walls[Int(i) % walls.size].b, walls[Int(i) % walls.size].a)
     :let_go(i) => release(board, walls[Int(i) % walls.size].b)
   }
 }

@@ -5,9 +5,9 @@ import ./level { Level }
 import ./puzzle { Puzzle }
 import ./samples { level_at, level_count }
 
-// The point that's this share of the way along a link's line, by the formula that a canvas uses.
-pub fn point_on(network: Network, link: Link, share: F64) -> Point {
-  curves = network.curves(link)
+// The point that's this share of the way along a line, by the formula that a canvas uses.
+pub fn point_on(network: Network, line: Line, share: F64) -> Point {
+  curves = network.curves(line)
   along = share * F64(curves.size)
   i = along.floor().to_int_clamped(0, curves.size - 1)
   (curve, t) = (curves[i], along - F64(i))
@@ -19,19 +19,19 @@ pub fn point_on(network: Network, link: Link, share: F64) -> Point {
 // A line is 0.16 of a node's radius wide, a node's rim ends at 1.1 times it, and the picture at
 // 1.04.
 fn expect_clear_lines(network: Network) {
-  for link in network.links {
-    line = List.filled_by(401, i => point_on(network, link, F64(i) / 400.0))
-    expect line[0].distance_to(network.place_of(link.from)) < 1e-9
-    expect line[400].distance_to(network.place_of(link.to)) < 1e-9
+  for line in network.lines {
+    path = List.filled_by(401, i => point_on(network, line, F64(i) / 400.0))
+    expect path[0].distance_to(network.place_of(line.from)) < 1e-9
+    expect path[400].distance_to(network.place_of(line.to)) < 1e-9
     for i in 0..400 {
-      expect line[i].distance_to(line[i + 1]) < 0.5 * network.node_radius
+      expect path[i].distance_to(path[i + 1]) < 0.5 * network.node_radius
     }
 
-    expect line.all(place => max(place.x.abs(), place.y.abs()) < 1.01)
+    expect path.all(place => max(place.x.abs(), place.y.abs()) < 1.01)
     touched = network.nodes.filter(
-      node => line.any(place => place.distance_to(node.place) < 1.3 * network.node_radius)
+      node => path.any(place => place.distance_to(node.place) < 1.3 * network.node_radius)
     )
-    expect touched.map(node => node.bubble).sorted() == [link.from, link.to].sorted()
+    expect touched.map(node => node.bubble).sorted() == [line.from, line.to].sorted()
   }
 }
 
@@ -39,8 +39,8 @@ test "in a solved foam's network, each number has that many lines, and none runs
   level = level_at(each(1..=level_count))
   network = Network(level.foam, solved(level.puzzle))
   for node in network.nodes {
-    lines = network.links.count(link => link.from == node.bubble or link.to == node.bubble)
-    expect level.puzzle.numbers[node.bubble] == lines
+    count = network.lines.count(line => line.from == node.bubble or line.to == node.bubble)
+    expect level.puzzle.numbers[node.bubble] == count
   }
 
   expect_clear_lines(network)
@@ -53,10 +53,10 @@ test "midway, each settled contact has one line, and a blank node is there only 
   network = Network(foam, board)
   expect_clear_lines(network)
   for bubble in puzzle.numbered_cells() {
-    ends = network.links.filter_map(link => if link.from == bubble {
-      some(link.to)
-    } else if link.to == bubble {
-      some(link.from)
+    ends = network.lines.filter_map(line => if line.from == bubble {
+      some(line.to)
+    } else if line.to == bubble {
+      some(line.from)
     } else {
       none
     })
@@ -65,7 +65,7 @@ test "midway, each settled contact has one line, and a blank node is there only 
   }
 
   expected = puzzle.cells()
-    .filter(cell => puzzle.is_numbered(cell) or network.links.any(link => link.to == cell))
+    .filter(cell => puzzle.is_numbered(cell) or network.lines.any(line => line.to == cell))
   expect network.nodes.map(node => node.bubble).sorted() == expected
   for node in network.nodes {
     expect foam.cell_at(node.place) is some(cell) and board.bubble_of[cell] == node.bubble

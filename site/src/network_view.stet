@@ -5,7 +5,7 @@ import ./aim
 import ./board { Board }
 import ./bubble_colors
 import ./game
-import ./network { Link, Network, Node }
+import ./network { Line, Network, Node }
 import ./opening
 import ./paint { Pen, tint }
 import ./soap { Soap }
@@ -18,8 +18,8 @@ pub view NetworkView() {
 
   // Each contact is counted by the numbers at both of its ends.
   live needed = @numbers.sum(number => number else 0) / 2
-  live made = @network.links.count(link => @numbers[link.to] is not none)
-  live to_blanks = @network.links.size - @made
+  live made = @network.lines.count(line => @numbers[line.to] is not none)
+  live to_blanks = @network.lines.size - @made
 
   task draw {
     restart on @network, aim.spotlit, bubble_colors.in_finale, @canvas.redraws
@@ -63,10 +63,10 @@ fn draw_network(pen: Pen, soaps: Map<Int, Soap>, board: Board, network: Network,
     }
   }
 
-  for link in network.links {
-    is_lit = spotlit.is_empty() or spotlit.has(link.from) or spotlit.has(link.to)
+  for line in network.lines {
+    is_lit = spotlit.is_empty() or spotlit.has(line.from) or spotlit.has(line.to)
     pen.global_alpha = if is_lit { 1.0 } else { 0.25 }
-    draw_link(pen, soaps, network, link)
+    draw_line(pen, soaps, network, line)
   }
 
   pen.global_alpha = 1
@@ -80,17 +80,17 @@ fn draw_network(pen: Pen, soaps: Map<Int, Soap>, board: Board, network: Network,
   }
 }
 
-fn draw_link(pen: Pen, soaps: Map<Int, Soap>, network: Network, link: Link) {
-  (from, to) = (network.place_of(link.from), network.place_of(link.to))
+fn draw_line(pen: Pen, soaps: Map<Int, Soap>, network: Network, line: Line) {
+  (from, to) = (network.place_of(line.from), network.place_of(line.to))
   blend = pen.create_linear_gradient(from.x, from.y, to.x, to.y)
-  for stop, bubble in [link.from, link.to] {
+  for stop, bubble in [line.from, line.to] {
     soap = soaps[bubble]
     blend.add_color_stop(stop, tint(0.75, soap.chroma, soap.hue))
   }
 
   pen.begin_path()
   pen.move_to(from.x, from.y)
-  for curve in network.curves(link) {
+  for curve in network.curves(line) {
     pen.quadratic_curve_to(curve.via.x, curve.via.y, curve.to.x, curve.to.y)
   }
 

@@ -7,7 +7,7 @@ import ./point { Point }
 with test_tabs
 
 // Whether a line runs between two cells that share a wall, and that each hold a node.
-fn is_linked(player: Player, a: Int, b: Int) -> Bool {
+fn has_line(player: Player, a: Int, b: Int) -> Bool {
   halfway = player.cell(a).toward(player.cell(b), 0.5).toward(player.wall(a, b), 0.5)
   player.color(halfway, canvas: "#network").a > 200
 }
@@ -18,7 +18,7 @@ test "the network has a line for a shared wall, and none for a shared point" {
   expect player.tab.texts(css("#contacts")) == ["2 settled · 5 in the answer"]
   expect player.tab.texts(css(".network li"))
     == ["A 2 has 1", "A 3 has 1", "A 3 has 2", "A 2 has 0"]
-  expect is_linked(player, 0, 6) and is_linked(player, 4, 6)
+  expect has_line(player, 0, 6) and has_line(player, 4, 6)
   expect player.color(player.cell(0).toward(player.cell(8), 0.5), canvas: "#network").a == 0
 }
 
@@ -34,10 +34,10 @@ test "a second wall between two bubbles adds no contact, but a new neighbor does
 
 test "a blank cell behind a kept wall is drawn as a neighbor" {
   player = play(3)
-  expect not is_linked(player, 8, 7)
+  expect not has_line(player, 8, 7)
   player.tab.click("Keep")
   player.click(player.wall(8, 7))
-  expect is_linked(player, 8, 7) and player.tab.texts(css(".network li"))[3] == "A 2 has 1"
+  expect has_line(player, 8, 7) and player.tab.texts(css(".network li"))[3] == "A 2 has 1"
   expect player.tab.texts(css("#contacts")) == ["2 settled + 1 to a ? · 5 in the answer"]
 }
 
@@ -45,10 +45,10 @@ test "the arrow keys pick out contacts too" {
   // The cursor ends on a wall of the 2 in cell 0, away from the 3s in cells 4 and 6.
   player = play(3)
   player.arrow_to(0, 2)
-  expect is_linked(player, 0, 6) and not is_linked(player, 4, 6)
+  expect has_line(player, 0, 6) and not has_line(player, 4, 6)
 }
 
-fn lit_lines(player: Player) -> List<Bool> { [is_linked(player, 0, 6), is_linked(player, 4, 6)] }
+fn lit_lines(player: Player) -> List<Bool> { [has_line(player, 0, 6), has_line(player, 4, 6)] }
 
 test "every bubble's contacts look the same from the keyboard as under the pointer" {
   (bubble, blank) = each((0, 2), (4, 3), (6, 1), (8, 5))
@@ -67,17 +67,17 @@ test "every bubble's contacts look the same from the keyboard as under the point
 test "a solved foam's network is all lit, wherever the pointer or the cursor was left" {
   player = play(1)
   if each(false, true) { player.arrow_to(0, 5) } else { player.point_at(player.cell(0)) }
-  expect is_linked(player, 0, 4) and not is_linked(player, 3, 4)
+  expect has_line(player, 0, 4) and not has_line(player, 3, 4)
   for _ in 0..6 { player.tab.press("h") }
-  expect player.tab.is_visible("Next foam") and is_linked(player, 0, 4) and is_linked(player, 3, 4)
+  expect player.tab.is_visible("Next foam") and has_line(player, 0, 4) and has_line(player, 3, 4)
 }
 
 test "pointing at a bubble dims the contacts that aren't its own" {
   player = play(3)
   player.point_at(player.cell(0))
-  expect is_linked(player, 0, 6) and not is_linked(player, 4, 6)
+  expect has_line(player, 0, 6) and not has_line(player, 4, 6)
   player.tab.hover("Foams")
-  expect is_linked(player, 4, 6)
+  expect has_line(player, 4, 6)
 }
 
 fn inked(player: Player, places: [Point]) -> List<Point> {
@@ -106,17 +106,17 @@ test "each line of a solved foam is drawn whole, inside the picture, and touches
   }
 
   network = Network(player.level.foam, solved(player.level.puzzle))
-  lines =
-    network.links.map(link => List.filled_by(200, i => point_on(network, link, F64(i) / 200.0)))
-  for line in lines {
-    samples = List.filled_by(20, i => line[10 * i])
+  paths =
+    network.lines.map(line => List.filled_by(200, i => point_on(network, line, F64(i) / 200.0)))
+  for path in paths {
+    samples = List.filled_by(20, i => path[10 * i])
     expect inked(player, samples) == samples
   }
 
   // A node's rim ends at 1.1 times its radius, and a line is 0.16 of that radius wide.
   for node in network.nodes {
-    touching = lines.count(
-      line => line.any(place => place.distance_to(node.place) < 1.2 * network.node_radius)
+    touching = paths.count(
+      path => path.any(place => place.distance_to(node.place) < 1.2 * network.node_radius)
     )
     expect player.level.puzzle.numbers[node.bubble] == touching
   }

@@ -1,6 +1,7 @@
 // Which foam is open, and the worker that makes a fresh one.
 import router
 import worker
+import ./addresses
 import ./aim
 import ./blower
 import ./catalog
@@ -10,14 +11,13 @@ import ./foam_id { FoamId }
 import ./fresh { FoamSize, Name, last_number }
 import ./game
 import ./level { Level, Recipe }
-import ./links
 import ./saves
 
 // What the worker is asked for: the foam of one name, or a search from that name on.
 pub type Order = make(Name) | search(start: Name)
 pub type Stage = ready(FoamId, Recipe) | blowing(Order)
 
-pub var stage = stage_for(links.asked_for() else :foam(saves.last_used()))
+pub var stage = stage_for(addresses.asked_for() else :foam(saves.last_used()))
 pub live is_blowing = @stage is :blowing(_)
 pub live level = if @stage is :ready(_, recipe) { Level(recipe) } else { Level.empty() }
 
@@ -54,7 +54,7 @@ fn stage_for(wanted: Destination) -> Stage {
 
 pub fn open(chosen: Destination) {
   @opener = :button
-  links.dismiss_news()
+  addresses.dismiss_news()
   aim.at_place(none)
   router.replace(chosen.address())
   enter(stage_for(chosen))
@@ -74,7 +74,7 @@ pub fn open_fresh(size: FoamSize) {
 }
 
 // Opening another foam stops this task and its worker, so an abandoned foam never arrives.
-task blow {
+task blow_fresh_foam {
   restart on @stage
 
   :blowing(order) = copy @stage else return

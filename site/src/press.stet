@@ -1,11 +1,11 @@
 // A press on the foam: whether it counts, which tool it has, and what it does until it's let go.
 // gesture.stet works out the marks that it makes.
 import browser
+import ./addresses
 import ./aim
 import ./board { Board, Refusal }
 import ./game
 import ./gesture { Gesture }
-import ./links
 import ./moves { Tool }
 import ./opening
 import ./paint
@@ -97,7 +97,7 @@ fn drag_to(place: Point, pixel: F64) {
   moved.move_to(opening.level.foam, place, pixel)
   game.sound_pops(moved.board)
   @refusal = moved.refusal
-  if moved.board != game.committed or moved.refusal is not none { links.dismiss_news() }
+  if moved.board != game.committed or moved.refusal is not none { addresses.dismiss_news() }
   @gesture = moved
 }
 
@@ -106,7 +106,7 @@ fn lift() {
   ended.lift(opening.level.foam)
   game.commit(ended.board)
   if not game.is_solved { @refusal = ended.refusal }
-  if ended.refusal is not none { links.dismiss_news() }
+  if ended.refusal is not none { addresses.dismiss_news() }
 }
 
 fn pixel_of(event: PointerEvent) -> F64 { 2.0 * paint.half_view / event.width }

@@ -29,7 +29,7 @@ pub fn Progress.note(edit self, number: FoamNumber, board: Board) {
   if neighbors.is_solved(board) and not @solved.has(number) { @solved.push(number) }
 }
 
-// Saved marks that don't suit the puzzle give a fresh board.
+// Saved marks that don't suit the puzzle give an unmarked board.
 pub fn Progress.board_for(self, number: FoamNumber, puzzle: Puzzle) -> Board {
   claim result.puzzle == puzzle
   claim @marks.get(number) == result.marks or result.marks.all(mark => mark == :faint)

@@ -1,4 +1,4 @@
-// The link that the page was opened by, and the one that it copies.
+// The address that the page was opened at, and the one that "Copy link" copies.
 import browser
 import router
 import ./copier { Copier }
