@@ -4,12 +4,6 @@ import assert from "node:assert/strict"
 import { withPage } from "../test/support/browser.mjs"
 
 await withPage("site/tmp/site", async page => {
-  const solveByHints = async () => {
-    while (!(await page.status()).startsWith("All ")) {
-      for (const step of ["Hint", "Do it"]) await page.click(step)
-    }
-  }
-
   await page.visit("?foam=1")
   await page.toggleSingleDigits()
   for (const [size, cells, mostNumbers] of [["Spindrift", 52, 24], ["Froth", 36, 15]]) {
@@ -20,7 +14,7 @@ await withPage("site/tmp/site", async page => {
       assert.equal(parseInt(await page.status()) + numbers.length, cells)
       assert.ok(numbers.length <= mostNumbers && Math.max(...numbers) <= 9, `${numbers}`)
       addresses.add(await page.run("location.search"))
-      await solveByHints()
+      await page.solveByHints()
     }
 
     assert.equal(addresses.size, 20)

@@ -44,7 +44,7 @@ await withPage(process.env.SITE, async page => {
   await page.visit("?fresh=suds-1")
   await page.untilStatus(/still need/)
   for (const step of ["Hint", "Do it", "Foams", "Foam 1"]) await page.click(step)
-  for (let cell = 0; cell < 3; cell++) for (const step of ["Hint", "Do it"]) await page.click(step)
+  await page.solveByHints()
   await page.untilStatus(/^All 4 bubbles/)
   await expectToComeBack(page, 2)
   await page.click("Foams")
@@ -54,7 +54,7 @@ await withPage(process.env.SITE, async page => {
 // A finale that drifts is never the same twice.
 await withPage(process.env.SITE, async page => {
   await page.visit("?foam=1")
-  for (let cell = 0; cell < 3; cell++) for (const step of ["Hint", "Do it"]) await page.click(step)
+  await page.solveByHints()
   await pause(page, 500)
   await restartGraphics(page)
   assert.ok(!(await pictures(page)).includes("blank"))

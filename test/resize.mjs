@@ -20,8 +20,7 @@ await withPage(process.env.SITE, async page => {
   await page.setMedia({ "prefers-reduced-motion": "reduce" })
   await page.resize(1280, 800)
   await page.visit("?foam=1")
-  for (let cell = 0; cell < 3; cell++) for (const step of ["Hint", "Do it"]) await page.click(step)
-  await page.untilStatus(/^All 4 bubbles/)
+  await page.solveByHints()
   const wide = await lookAt(1280, 800), narrow = await lookAt(390, 780)
   assert.ok(narrow.finale != wide.finale && narrow.network != wide.network)
   assert.deepEqual(await lookAt(1280, 800), wide)

@@ -29,10 +29,10 @@ test "a crowded bubble is red until the cell is let go" {
   player = play(1)
   player.drag([0, 5])
   expect player.status() == "2 red bubbles are crowded: they touch too many others."
-  expect [0, 1, 3, 4].filter(cell => player.soap(cell).r > 2 * player.soap(cell).g) == [0, 3]
+  expect player.red_cells() == [0, 3]
   player.click(player.cell(5))
   expect player.status() == "3 cells still need a number."
-  expect player.soap(0).r < 2 * player.soap(0).g
+  expect player.red_cells() == []
 }
 
 test "two blank cells that are kept apart crowd a 1, though either could join its other neighbor" {
@@ -43,7 +43,7 @@ test "two blank cells that are kept apart crowd a 1, though either could join it
   expect player.status() == "4 cells still need a number." and player.color(extra_dot).a < 255
   player.click(player.wall(3, 8))
   expect player.status() == "The red 1 is crowded: it touches 2 different bubbles."
-  expect [0, 1, 4, 5, 7].filter(cell => player.soap(cell).r > 2 * player.soap(cell).g) == [7]
+  expect player.red_cells() == [7]
   expect player.color(extra_dot) == TestColor { r: 255, g: 107, b: 107, a: 255 }
   expect player.tab.texts(css(".network li"))[4] == "A 1 has 2"
 }

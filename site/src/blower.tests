@@ -1,9 +1,8 @@
-import crc
 import ./exhaustive { is_solution }
 import ./fresh { FoamSize, FreshNumber }
 import ./grids
 import ./puzzle { Wall }
-import ./samples { fresh_samples }
+import ./samples { fingerprint, fresh_samples }
 
 test "each name still gives the foam that it was released as" {
   set_time_limit(120s)
@@ -11,16 +10,10 @@ test "each name still gives the foam that it was released as" {
   expect make(Name.from_slug(slug) else panic("that's a name")) == recipe
 }
 
-// Saved marks go by a wall's position in the list, so the order of the walls is part of a foam.
-fn fingerprint(puzzle: Puzzle) -> Text {
-  numbers = puzzle.numbers.map(number => number.map(it => "{it}") else ".")
-  (numbers + puzzle.walls.map(wall => "{wall.a}-{wall.b}")).join(" ")
-}
-
-// If a checksum differs, put the code back as it was, and don't change the checksum.
+// If a fingerprint differs, put the code back as it was, and don't change the pinned one.
 test "the first names of each size give sound foams, which are all different and never change" {
   set_time_limit(180s)
-  (size, cells, most_numbers, count, checksum) = each(
+  (size, cells, most_numbers, count, pinned) = each(
     (FoamSize.suds, 15, 6, 12, "3c6efd45"),
     (FoamSize.lather, 24, 10, 12, "9001fbca"),
     (FoamSize.froth, 36, 15, 4, "3a813ab3"),
@@ -32,8 +25,8 @@ test "the first names of each size give sound foams, which are all different and
     expect solver.solve(puzzle) is some(solution) and is_solution(puzzle, solution)
   }
 
-  expect Set.of(puzzles.map(fingerprint)).size == count
-  expect crc.crc32(0, puzzles.map(fingerprint).join(",")).hex(8) == checksum
+  expect Set.of(puzzles.map(puzzle => fingerprint([puzzle]))).size == count
+  expect fingerprint(puzzles) == pinned
 }
 
 // Froth 5 has a 10, and Spindrifts 999999, 1 and 2 have an 11, a 14 and a 13. Spindrift 3 has a 9.

@@ -1,18 +1,9 @@
-import crc
 import ./exhaustive { all_solutions, is_solution }
-import ./samples { level_at, level_count }
+import ./samples { fingerprint, level_at, level_count }
 import ./solver { solve }
 
 expect recipes.size == foam_count
 expect chapter_of(4) == :lessons and chapter_of(5) == :suds and chapter_of(36) == :spindrift
-
-// Saved marks go by a wall's position in the list, so the order of the walls is part of a foam.
-fn fingerprint(foam: FoamNumber) -> Text {
-  puzzle = load(foam).puzzle
-  numbers = puzzle.numbers.map(number => number.map(it => "{it}") else ".")
-  walls = puzzle.walls.map(wall => "{min(wall.a, wall.b)}-{max(wall.a, wall.b)}")
-  crc.crc32(0, (numbers + walls).join(" ")).hex(8)
-}
 
 // Players' links and saved progress rely on these. If one differs, put the foam back as it was, and
 // don't change its line. A new foam adds a line at the end.
@@ -58,7 +49,7 @@ const released: List<(FoamNumber, Text)> = [
 test "each number is still the foam that it was released as" {
   number = each(1..=foam_count)
   expect released.size == foam_count
-  expect released[number - 1] == (number, fingerprint(number))
+  expect released[number - 1] == (number, fingerprint([load(number).puzzle]))
 }
 
 test "the chapters hold every foam once, in order" {

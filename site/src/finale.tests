@@ -1,6 +1,6 @@
 // In the finale, the network has to keep the colors of the bubbles beside it.
 import json
-import test_tabs { TestColor, css, wait }
+import test_tabs { TestColor, wait }
 import ./board { Board }
 import ./grids { solved }
 import ./network { Network, point_on }
@@ -12,12 +12,6 @@ import ./progress { Progress }
 import ./rounding { Rounding, steps_to_settle }
 
 with test_tabs
-
-// This doesn't wait, so that both canvases are read at the same moment.
-fn color_now(player: Player, canvas: Str, place: Point) -> TestColor {
-  pixel = player.pixel(place, canvas: canvas)
-  player.tab.color_at(css(canvas), pixel.x, pixel.y)
-}
 
 fn hue_of(color: TestColor) -> F64 {
   (r, g, b) = (F64(color.r), F64(color.g), F64(color.b))
@@ -32,7 +26,7 @@ fn degrees_apart(a: TestColor, b: TestColor) -> F64 {
 // A node's color, just above its number.
 fn node_color(player: Player, network: Network, bubble: Int) -> TestColor {
   above = Point { y: -0.75 * network.node_radius }
-  color_now(player, "#network", network.place_of(bubble).plus(above))
+  player.colors([network.place_of(bubble).plus(above)], canvas: "#network")[0]
 }
 
 fn node_colors(player: Player, network: Network) -> List<TestColor> {
@@ -54,7 +48,7 @@ fn bubble_color(player: Player, film: Film, bubble: Int) -> TestColor {
         and it.distance_to(skin.label) > 0.2 * grain
         and beads.all(bead => bead.distance_to(it) > 0.15 * grain)
     )
-  color_now(player, "#foam", place else panic("a bubble has room"))
+  player.colors([place else panic("a bubble has room")])[0]
 }
 
 fn film_at(player: Player, answer: Board, seconds: F64) -> Film {
@@ -66,12 +60,13 @@ fn film_at(player: Player, answer: Board, seconds: F64) -> Film {
 // The colors of a node's lines, just outside its rim.
 fn line_colors(player: Player, network: Network, bubble: Int) -> List<TestColor> {
   place = network.place_of(bubble)
-  network.lines.filter(line => line.from == bubble or line.to == bubble).map(line => {
+  places = network.lines.filter(line => line.from == bubble or line.to == bubble).map(line => {
     path = List.filled_by(400, i => point_on(network, line, F64(i) / 400.0))
     outside = path.filter(point => point.distance_to(place) > 1.2 * network.node_radius)
-    nearest = outside.min_by(point => point.distance_to(place)) else panic("a line has length")
-    color_now(player, "#network", nearest)
+    outside.min_by(point => point.distance_to(place)) else panic("a line has length")
   })
+
+  player.colors(places, canvas: "#network")
 }
 
 fn expect_in_step(player: Player, seconds: F64) {

@@ -2,7 +2,7 @@
 import random { Rng }
 import test_tabs { BrowserTab, css }
 import ./catalog { foam_count }
-import ./playing { Player, play }
+import ./playing { Player, pixel_at, play }
 import ./point { Point }
 
 with test_tabs
@@ -85,10 +85,10 @@ test "a stray finger leaves the mouse's drag alone" {
 }
 
 // Two fingers that slide really zoom the page, and the foam's box is then reported as zoomed,
-// though a finger's place isn't. So this takes the middle, in pixels, as it was measured before any
+// though a finger's place isn't. So this takes the foam's width as it was measured before any
 // touch.
-fn anywhere(middle: Point, edit rng: Rng) -> Point {
-  middle.plus(Point { x: rng.float() - 0.5, y: rng.float() - 0.5 }.times(middle.x / 1.04))
+fn anywhere(width: F64, edit rng: Rng) -> Point {
+  pixel_at(Point { x: rng.float() - 0.5, y: rng.float() - 0.5 }, width)
 }
 
 fn land(tab: BrowserTab, pixel: Point, finger: Int = 1) {
@@ -100,15 +100,15 @@ fn slide(tab: BrowserTab, pixel: Point, finger: Int = 1) {
 }
 
 // Fingers land, slide and lift in any order, until none is left on the foam.
-fn fumble(tab: BrowserTab, middle: Point, take down: List<Int>, edit rng: Rng) {
+fn fumble(tab: BrowserTab, width: F64, take down: List<Int>, edit rng: Rng) {
   while not down.is_empty() {
     finger = rng.between(1, 3)
     if not down.has(finger) {
       if rng.chance(0.5) { continue }
-      land(tab, anywhere(middle, edit rng), finger: finger)
+      land(tab, anywhere(width, edit rng), finger: finger)
       down.push(finger)
     } else if rng.chance(0.3) {
-      slide(tab, anywhere(middle, edit rng), finger: finger)
+      slide(tab, anywhere(width, edit rng), finger: finger)
     } else {
       tab.finger_up(finger: finger)
       down.retain(other => other != finger)
@@ -127,20 +127,20 @@ test "no touch with several fingers changes the marks, and one finger plays afte
   (tab, beside) = (player.tab, css("#status"))
   tab.resize(390, 780)
   tab.click(tool)
-  middle = player.pixel(Point {})
+  width = player.width()
   for _ in 0..6 {
     (saved, status) = (tab.stored(:local, "progress"), player.status())
-    land(tab, anywhere(middle, edit rng))
-    if rng.chance(0.5) { slide(tab, anywhere(middle, edit rng)) }
+    land(tab, anywhere(width, edit rng))
+    if rng.chance(0.5) { slide(tab, anywhere(width, edit rng)) }
     if second == :on_the_foam {
-      land(tab, anywhere(middle, edit rng), finger: 2)
-      fumble(tab, middle, [1, 2], edit rng)
+      land(tab, anywhere(width, edit rng), finger: 2)
+      fumble(tab, width, [1, 2], edit rng)
     } else {
       tab.finger_down(beside, 100.0, 10.0, finger: 2)
       if second == :sliding_beside_it {
         tab.finger_move(beside, 100.0, 200.0, finger: 2)
       } else {
-        slide(tab, anywhere(middle, edit rng))
+        slide(tab, anywhere(width, edit rng))
       }
 
       for finger in rng.sample([1, 2], 2) { tab.finger_up(finger: finger) }

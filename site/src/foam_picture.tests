@@ -25,12 +25,10 @@ fn walls_between_blanks(level: Level) -> List<Int> {
 // The opacity at each tenth of a CSS pixel across a wall, over the 1.6 pixels in its middle.
 fn section(player: Player, wall: Int) -> List<Int> {
   (from, to) = player.level.foam.ends(wall)
-  step = to.minus(from).turned().times(0.1 / from.distance_to(to))
-  middle = player.pixel(player.level.foam.middle(wall))
-  List.filled_by(16, i => {
-    pixel = middle.plus(step.times(F64(i) - 7.5))
-    player.tab.color_at(css("#foam"), pixel.x, pixel.y).a
-  })
+  pixels_long = player.pixel(from).distance_to(player.pixel(to))
+  step = to.minus(from).turned().times(0.1 / pixels_long)
+  places = List.filled_by(16, i => player.level.foam.middle(wall).plus(step.times(F64(i) - 7.5)))
+  player.colors(places).map(color => color.a)
 }
 
 // The mean width of these walls in CSS pixels, to the nearest tenth.
@@ -68,17 +66,10 @@ test "with cells of any size, a faint wall is a pixel wide or more, and a kept o
 fn striped_cells(player: Player) -> List<Int> {
   wait(1s)
   puzzle = player.level.puzzle
+  colors = player.colors(puzzle.cells().map(cell => player.cell(cell)))
   puzzle.cells().filter(cell => {
-    pixel = player.pixel(player.cell(cell))
-    color = player.tab.color_at(css("#foam"), pixel.x, pixel.y)
+    color = colors[cell]
     not puzzle.is_numbered(cell) and color.a > 100 and color.b > color.g > color.r
-  })
-}
-
-fn red_cells(player: Player) -> List<Int> {
-  player.level.puzzle.numbered_cells().filter(cell => {
-    soap = player.soap(cell)
-    soap.r > 2 * soap.g and soap.r > 2 * soap.b
   })
 }
 
@@ -94,7 +85,7 @@ test "a cell that kept walls shut off is striped, until one is taken back" with 
   player = play(22)
   rightmost = player.level.puzzle.cells().max_by(cell => player.cell(cell).x) else 0
   keep_three_walls(player, rightmost)
-  expect striped_cells(player) == [rightmost] and red_cells(player) == []
+  expect striped_cells(player) == [rightmost] and player.red_cells() == []
   expect player.status() == "Kept walls shut 1 cell off from every number."
   expect player.tab.count(css("#status .trouble")) == 0
   expect player.tab.texts(css("#contacts")) == ["9 settled + 1 to a ? · 26 in the answer"]
@@ -106,7 +97,7 @@ test "a cell that's shut off is still striped while the status tells of crowding
   player = play(1)
   upper_left = [2, 5, 6].min_by(cell => player.cell(cell).x + player.cell(cell).y) else 0
   keep_three_walls(player, upper_left)
-  expect striped_cells(player) == [upper_left] and red_cells(player).size == 2
+  expect striped_cells(player) == [upper_left] and player.red_cells().size == 2
   expect player.status() == "2 red bubbles are crowded: they touch too many others."
   expect player.tab.texts(css("#contacts")) == ["3 settled + 2 to a ? · 3 in the answer"]
 }

@@ -4,12 +4,10 @@ import test_tabs { css, open_tab, wait }
 import ./blower
 import ./fresh { FoamSize }
 import ./level { Level }
-import ./playing { Player, play, play_fresh }
+import ./playing { Player, blowing, play, play_fresh }
 import ./samples { fresh_level }
 
 with test_tabs
-
-const blowing = "Blowing a fresh foam…"
 
 test "a link gives the same foam in two browsers, and hints alone solve it" {
   set_time_limit(180s)
@@ -19,7 +17,7 @@ test "a link gives the same foam in two browsers, and hints alone solve it" {
     expect player.heading() == "Fresh · Lather 4821"
     expect player.status() == "14 cells still need a number."
     player.tab.set_reduced_motion(true)
-    player.follow_hints()
+    player.solve_by_hints()
     expect player.status() == "All 10 bubbles have just the neighbors they wanted."
 
     // The solved board was saved with its recipe, which is the one that the other tests check.
@@ -122,7 +120,7 @@ test "a fresh foam is counted once, apart from the 36, and leads on to another o
   tab.set_reduced_motion(true)
   for round in 0..2 {
     if round > 0 { tab.click("Start over") }
-    player.follow_hints()
+    player.solve_by_hints()
     tab.click("Foams")
     expect tab.is_visible("0 of 36 solved") and tab.is_visible("1 fresh solved")
     tab.click("Close")

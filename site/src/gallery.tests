@@ -5,7 +5,6 @@ import ./foam { Foam }
 import ./fresh { Name }
 import ./grids { scribbled, solved }
 import ./playing { Player, play, play_fresh }
-import ./point { Point }
 
 with test_tabs
 
@@ -37,17 +36,9 @@ fn open_gallery(player: Player) {
   wait(1s)
 }
 
-fn colors(player: Player, foam: catalog.FoamNumber, places: [Point]) -> List<TestColor> {
-  colors_in(player, "Foam {foam}", places)
-}
-
-fn colors_in(player: Player, label: Str, places: [Point]) -> List<TestColor> {
-  canvas = "[aria-label='{label}'] canvas, [aria-label='{label}, solved'] canvas"
-  half = player.tab.bounding_box(css(canvas)).width / 2.0
-  places.map(place => {
-    pixel = place.times(half / 1.04).plus(Point { x: half, y: half })
-    player.tab.color_at(css(canvas), pixel.x, pixel.y)
-  })
+// The selector for a foam's picture, whether or not it's solved.
+fn picture(label: Str) -> Text {
+  "[aria-label='{label}'] canvas, [aria-label='{label}, solved'] canvas"
 }
 
 fn expect_picture_of(player: Player, number: catalog.FoamNumber, board: Board) {
@@ -58,9 +49,10 @@ fn expect_picture_of(player: Player, number: catalog.FoamNumber, board: Board) {
 // number.
 fn expect_picture(player: Player, label: Str, foam: Foam, board: Board) {
   middles = List.filled_by(foam.walls.size, wall => foam.middle(wall))
-  expect colors_in(player, label, middles).map(color => color.a > 0)
+  expect player.colors(middles, canvas: picture(label)).map(color => color.a > 0)
     == List.filled_by(foam.walls.size, wall => board.is_inside_a_bubble(wall))
-  shades = colors_in(player, label, board.puzzle.cells().map(cell => foam.center(cell)))
+  centers = board.puzzle.cells().map(cell => foam.center(cell))
+  shades = player.colors(centers, canvas: picture(label))
   for cell, shade in shades {
     expect shade.a > 0
     expect shades.find(shade)
@@ -94,24 +86,26 @@ test "only a foam that's been solved shows its answer, rounded and in color" {
   player.tab.set_reduced_motion(true)
   player.solve()
   open_gallery(player)
-  (foam, answer) = (player.level.foam, solved(player.level.puzzle))
+  (foam, answer, canvas) = (player.level.foam, solved(player.level.puzzle), picture("Foam 2"))
 
   // Only a bubble's rim is nearly opaque.
   for i, wall in foam.walls {
     path = [wall.a, wall.b].flat_map(
       cell => List.filled_by(30, step => foam.middle(i).toward(foam.center(cell), F64(step) / 50.0))
     )
-    expect colors(player, 2, path).any(color => color.a > 220) == not answer.is_inside_a_bubble(i)
+    expect player.colors(path, canvas: canvas).any(color => color.a > 220)
+      == not answer.is_inside_a_bubble(i)
   }
 
-  soaps = colors(player, 2, answer.puzzle.numbered_cells().map(cell => foam.center(cell)))
+  centers = answer.puzzle.numbered_cells().map(cell => foam.center(cell))
+  soaps = player.colors(centers, canvas: canvas)
   expect soaps.all(soap => max(soap.r, max(soap.g, soap.b)) - min(soap.r, min(soap.g, soap.b)) > 70)
   expect Set.of(soaps).size == soaps.size
 
   // Rounding makes a bubble bulge past the straight edges of its cells.
   beyond = Film(foam, answer.bubble_of).beads.map(bead => bead.times(1.02))
   outside = beyond.filter(place => foam.cell_at(place) is none)
-  expect colors(player, 2, outside).any(color => color.a > 0)
+  expect player.colors(outside, canvas: canvas).any(color => color.a > 0)
 
   expect catalog.load(13).puzzle.cell_count() == 24
   for other in [1, 3, 13] {
@@ -160,7 +154,8 @@ test "the Fresh shelf shows the twelve last played, and an older one comes back 
 }
 
 fn expect_in_color(player: Player, label: Str) {
-  soaps = colors_in(player, label, player.level.puzzle.cells().map(cell => player.cell(cell)))
+  centers = player.level.puzzle.cells().map(cell => player.cell(cell))
+  soaps = player.colors(centers, canvas: picture(label))
   expect soaps.all(soap => max(soap.r, max(soap.g, soap.b)) - min(soap.r, min(soap.g, soap.b)) > 50)
 }
 

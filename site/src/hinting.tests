@@ -56,3 +56,15 @@ test "a refused move leaves the hint in place, and Escape brings its words back"
   player.tab.click("Do it")
   expect player.status() == "2 cells still need a number."
 }
+
+test "a solved foam gives no hint" {
+  player = play(1)
+  player.solve_by_hints()
+  saved = player.tab.stored(:local, "progress")
+  for _ in 0..2 {
+    player.tab.press("h")
+    expect player.status() == "All 4 bubbles have just the neighbors they wanted."
+  }
+
+  expect player.tab.is_disabled("Hint") and player.tab.stored(:local, "progress") == saved
+}

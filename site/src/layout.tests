@@ -138,7 +138,7 @@ test "progress from before fresh foams is kept, and a phone shows the way on to 
   expect tab.is_visible("35 of 36 solved")
   tab.click("Close")
   expect player.saved_marks(:popped) == 1 and player.status() == "29 cells still need a number."
-  player.follow_hints()
+  player.solve_by_hints()
   expect_in_view(stage_boxes(tab) + [tab.bounding_box("Next foam")], 390, 664)
   _ = measure_windows(tab)
 
@@ -156,6 +156,6 @@ test "in every window, a fresh foam's stage is in view and stays put until Next 
   player = play_fresh("spindrift-999999")
   player.tab.set_reduced_motion(true)
   at_start = measure_windows(player.tab)
-  player.follow_hints()
+  player.solve_by_hints()
   expect player.tab.is_visible("Next foam") and measure_windows(player.tab) == at_start
 }

@@ -68,7 +68,7 @@ test "a solved foam's network is all lit, wherever the pointer or the cursor was
   player = play(1)
   if each(false, true) { player.arrow_to(0, 5) } else { player.point_at(player.cell(0)) }
   expect has_line(player, 0, 4) and not has_line(player, 3, 4)
-  for _ in 0..6 { player.tab.press("h") }
+  player.solve_by_hints()
   expect player.tab.is_visible("Next foam") and has_line(player, 0, 4) and has_line(player, 3, 4)
 }
 
@@ -80,14 +80,6 @@ test "pointing at a bubble dims the contacts that aren't its own" {
   expect has_line(player, 4, 6)
 }
 
-fn inked(player: Player, places: [Point]) -> List<Point> {
-  half = player.tab.bounding_box(css("#network")).width / 2.0
-  places.filter(place => {
-    pixel = place.times(half / 1.04).plus(Point { x: half, y: half })
-    player.tab.color_at(css("#network"), pixel.x, pixel.y).a > 0
-  })
-}
-
 test "each line of a solved foam is drawn whole, inside the picture, and touches no other node" {
   set_time_limit(300s)
   (slug, count) = each(("froth-471158", 26), ("froth-511505", 29))
@@ -95,13 +87,14 @@ test "each line of a solved foam is drawn whole, inside the picture, and touches
   player = play_fresh(slug)
   player.tab.resize(width, height, pixel_ratio: 2.0)
   player.tab.set_reduced_motion(true)
-  player.follow_hints()
+  player.solve_by_hints()
   wait(1s)
   expect player.tab.texts(css("#contacts")) == ["{count} settled · {count} in the answer"]
 
+  // This runs along the margin, just inside the edge of the picture.
   var edge = List.filled_by(160, i => Point { x: 1.035, y: F64(i) / 80.0 - 1.0 })
   for _ in 0..4 {
-    expect inked(player, edge).is_empty()
+    expect player.colors(edge, canvas: "#network").all(color => color.a == 0)
     edge = edge.map(place => place.turned())
   }
 
@@ -110,7 +103,7 @@ test "each line of a solved foam is drawn whole, inside the picture, and touches
     network.lines.map(line => List.filled_by(200, i => point_on(network, line, F64(i) / 200.0)))
   for path in paths {
     samples = List.filled_by(20, i => path[10 * i])
-    expect inked(player, samples) == samples
+    expect player.colors(samples, canvas: "#network").all(color => color.a > 0)
   }
 
   // A node's rim ends at 1.1 times its radius, and a line is 0.16 of that radius wide.

@@ -1,5 +1,5 @@
 // Claims say which numbers are written where. These check that the ink then shows on the canvases.
-import test_tabs { TestColor, css, wait }
+import test_tabs { TestColor, wait }
 import ./board { Board }
 import ./film { Film }
 import ./grids { solved }
@@ -17,13 +17,8 @@ const inks = [
 
 // How many strokes of ink a level line crosses, halfway up a number that's this high.
 fn strokes(player: Player, canvas: Str, center: Point, height: F64) -> Int {
-  left = player.pixel(center.minus(Point { x: 0.5 * height }), canvas: canvas)
-  right = player.pixel(center.plus(Point { x: 0.5 * height }), canvas: canvas)
-  is_ink = List.filled_by(15, i => {
-    pixel = left.toward(right, F64(i) / 14.0)
-    inks.has(player.tab.color_at(css(canvas), pixel.x, pixel.y))
-  })
-
+  places = List.filled_by(15, i => center.plus(Point { x: (F64(i) / 14.0 - 0.5) * height }))
+  is_ink = player.colors(places, canvas: canvas).map(color => inks.has(color))
   List.filled_by(15, i => is_ink[i] and (i == 0 or not is_ink[i - 1])).count(starts => starts)
 }
 

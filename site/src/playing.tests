@@ -13,6 +13,12 @@ import ./progress { Progress }
 import ./samples
 import ./solver
 
+// A picture shows the foam's square, from -1 to 1, and a thin margin round it. This is
+// `paint.half_view`, written again so that the tests would notice a change to that.
+const half_view = 1.04
+
+pub const blowing = "Blowing a fresh foam…"
+
 pub data Player { tab: BrowserTab, level: Level }
 
 pub fn play(number: FoamNumber) -> Player {
@@ -29,10 +35,15 @@ pub fn play_fresh(slug: Str, browser: Str = "tab") -> Player {
   Player { tab, level: samples.fresh_level(slug) }
 }
 
-pub fn Player.pixel(self, place: Point, canvas: Str = "#foam") -> Point {
-  half = @tab.bounding_box(css(canvas)).width / 2.0
-  place.times(half / 1.04).plus(Point { x: half, y: half })
+// How far a place is from the top left corner of a canvas that's this wide, in CSS pixels.
+pub fn pixel_at(place: Point, width: F64) -> Point {
+  half = width / 2.0
+  place.times(half / half_view).plus(Point { x: half, y: half })
 }
+
+pub fn Player.width(self, canvas: Str = "#foam") -> F64 { @tab.bounding_box(css(canvas)).width }
+
+pub fn Player.pixel(self, place: Point) -> Point { pixel_at(place, @width()) }
 
 pub fn Player.cell(self, cell: Int) -> Point { @level.foam.center(cell) }
 
@@ -137,16 +148,31 @@ pub fn Player.save(self, number: FoamNumber, board: Board) {
   @tab.store(:local, "progress", json.encode(progress))
 }
 
+// A canvas's colors at these places. No time passes, so two canvases can be read at one moment.
+pub fn Player.colors(self, places: [Point], canvas: Str = "#foam") -> List<TestColor> {
+  width = @width(canvas: canvas)
+  places.map(place => {
+    pixel = pixel_at(place, width)
+    @tab.color_at(css(canvas), pixel.x, pixel.y)
+  })
+}
+
 // The color at a place, once any animation has died down.
 pub fn Player.color(self, place: Point, canvas: Str = "#foam") -> TestColor {
   wait(1s)
-  pixel = @pixel(place, canvas: canvas)
-  @tab.color_at(css(canvas), pixel.x, pixel.y)
+  @colors([place], canvas: canvas)[0]
 }
 
-// The color of a cell, between its number and its ring of dots.
-pub fn Player.soap(self, cell: Int) -> TestColor {
-  @color(@cell(cell).plus(Point { x: @level.foam.cell_width * 0.17 }))
+// The numbered cells that are red, between the number and its ring of dots.
+pub fn Player.red_cells(self) -> List<Int> {
+  @level.puzzle.numbered_cells().filter(cell => {
+    soap = @color(@cell(cell).plus(Point { x: @level.foam.cell_width * 0.17 }))
+    is_red = soap.r > 2 * soap.g
+
+    // No bubble is a purple that could be taken for red.
+    if is_red { expect soap.r > 2 * soap.b }
+    is_red
+  })
 }
 
 // Pops the walls for the solver's first `count` steps, or for all of them.
@@ -161,7 +187,9 @@ pub fn Player.solve(self, count: Int = 100) {
   }
 }
 
-// Asks for a hint and takes it, once for each blank cell.
-pub fn Player.follow_hints(self) {
-  for _ in 0..2 * @level.puzzle.numbers.count(number => number is none) { @tab.press("h") }
+// Asks for a hint and takes it, once for each cell that still needs a number.
+pub fn Player.solve_by_hints(self) {
+  loose = @status().cut(' ').0.to_int() else panic("the status counts the loose cells")
+  for _ in 0..2 * loose { @tab.press("h") }
+  expect @status().ends_with("have just the neighbors they wanted.")
 }

@@ -1,6 +1,8 @@
 // Some fresh foams, so that tests of how a foam plays needn't wait for them to be made.
+import crc
 import ./catalog { foam_count }
 import ./level { Level, Recipe }
+import ./puzzle { Puzzle }
 
 // blower.tests checks that these are what the names give. Players' links and saved marks rely on
 // that, so if one differs, put the code back as it was, and don't change its line.
@@ -30,4 +32,15 @@ pub fn level_at(number: Int) -> Level {
 
 pub fn fresh_level(slug: Str) -> Level {
   Level(fresh_samples.first_where(sample => sample.0 == slug)?.1 else panic("that's no sample"))
+}
+
+// A checksum that pins these puzzles. Saved marks go by a wall's position in the list, so the order
+// of the walls is part of a foam.
+pub fn fingerprint(puzzles: [Puzzle]) -> Text {
+  spellings = puzzles.map(puzzle => {
+    numbers = puzzle.numbers.map(number => number.map(it => "{it}") else ".")
+    (numbers + puzzle.walls.map(wall => "{wall.a}-{wall.b}")).join(" ")
+  })
+
+  crc.crc32(0, spellings.join(",")).hex(8)
 }

@@ -5,13 +5,12 @@ import ./blower
 import ./dice { Dice }
 import ./fresh { FoamSize, Name }
 import ./level { Level }
-import ./playing { Player, play, play_fresh }
+import ./playing { Player, blowing, play, play_fresh }
 import ./progress { Progress }
 
 with test_tabs
 
 const box = "Single digits only"
-const blowing = "Blowing a fresh foam…"
 
 fn toggle_box(player: Player) {
   for step in ["Foams", box, "Close"] { player.tab.click(step) }
@@ -31,12 +30,6 @@ fn shown_numbers(player: Player) -> List<Int> {
 fn largest_once_ready(player: Player) -> Int {
   wait(1s)
   shown_numbers(player).max() else panic("the foam is ready")
-}
-
-fn solve_by_hints(player: Player) {
-  blanks = player.status().cut(' ').0.to_int() else panic("the status counts the blank cells")
-  for _ in 0..2 * blanks { player.tab.press("h") }
-  expect player.status().ends_with("have just the neighbors they wanted.")
 }
 
 test "the box starts unticked and is remembered, and ticking it is no move" {
@@ -94,7 +87,7 @@ test "a Fresh button and Next foam pass over Froth 5's 10 just when the box is t
   player.tab.set_reduced_motion(true)
   if is_ticked { toggle_box(player) }
   if is_by_next_foam {
-    solve_by_hints(player)
+    player.solve_by_hints()
     player.tab.click("Next foam")
   } else {
     press_fresh(player, :froth)
@@ -166,13 +159,13 @@ test "with the box ticked, Next foam skips none of the 36, and then gives single
   tab.set_reduced_motion(true)
   tab.store(:local, "progress", json.encode(Progress { solved: List.filled_by(34, i => i + 1) }))
   toggle_box(player)
-  solve_by_hints(player)
+  player.solve_by_hints()
   tab.click("Next foam")
   expect tab.address() == "/?foam=36" and largest_once_ready(player) == 11
 
   var names = Set<Name>()
   for _ in 0..2 {
-    solve_by_hints(player)
+    player.solve_by_hints()
     tab.click("Next foam")
     expect tab.address().starts_with("/?single-digits-from=spindrift-")
     expect largest_once_ready(player) <= 9

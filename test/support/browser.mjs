@@ -8,6 +8,9 @@ import { setTimeout as sleep } from "node:timers/promises"
 
 const types = { ".html": "text/html", ".js": "text/javascript", ".wasm": "application/wasm" }
 
+// A picture shows the foam's square, from -1 to 1, and a thin margin round it, as in paint.stet.
+const halfView = 1.04
+
 // Calls `use` with a page, and then stops the browser and the server.
 export async function withPage(site, use) {
   const page = { refuses: _path => false }
@@ -64,6 +67,14 @@ export async function withPage(site, use) {
         await sleep(10)
       }
     }
+    // Asks for a hint and takes it, once for each cell that still needs a number.
+    page.solveByHints = async () => {
+      for (let loose = parseInt(await page.status()); loose > 0; loose--) {
+        for (const step of ["Hint", "Do it"]) await page.click(step)
+      }
+
+      await page.untilStatus(/^All /)
+    }
     page.visit = async query => {
       await send("Page.navigate", { url: `http://127.0.0.1:${server.address().port}/${query}` }, sessionId)
       await page.untilStatus(/./)
@@ -76,8 +87,8 @@ export async function withPage(site, use) {
     page.onFoam = (x, y) => page.run(`{
       const box = document.querySelector("#foam").getBoundingClientRect(), view = visualViewport;
       ({
-        x: box.x + box.width * (0.5 + ${x} / 2.08) - view.offsetLeft,
-        y: box.y + box.height * (0.5 + ${y} / 2.08) - view.offsetTop,
+        x: box.x + box.width * (0.5 + ${x / (2 * halfView)}) - view.offsetLeft,
+        y: box.y + box.height * (0.5 + ${y / (2 * halfView)}) - view.offsetTop,
       })
     }`)
     page.setMedia = features => page.send("Emulation.setEmulatedMedia", {
