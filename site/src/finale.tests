@@ -1,4 +1,4 @@
-// In the finale, the network has to keep the colors of the bubbles beside it.
+// A finished foam rounds out as its colors drift, and the network has to keep those colors.
 import json
 import test_tabs { TestColor, wait }
 import ./board { Board }
@@ -148,4 +148,29 @@ test "with reduced motion, the nodes hold still in their bubbles' colors" {
   earlier = node_colors(next, network)
   wait(5s)
   expect node_colors(next, network) == earlier
+}
+
+test "a finished foam's colors shift, unless the player has asked for less motion" {
+  set_time_limit(120s)
+  is_still = each(false, true)
+  player = play(1)
+  player.tab.set_reduced_motion(is_still)
+  player.solve()
+  wait(5s)
+  first = player.color(player.cell(5))
+  wait(2s)
+  expect first.a > 0 and (player.color(player.cell(5)) == first) == is_still
+}
+
+test "a finished foam is drawn rounded out, so its top bubble bulges beyond the cells" {
+  set_time_limit(120s)
+  player = play(1)
+  bulge = Point { x: 0.15, y: -0.95 }
+  expect player.level.foam.cell_at(bulge) is none
+  player.tab.set_reduced_motion(each(false, true))
+  player.solve()
+  wait(4s)
+  expect player.color(bulge).a > 0
+  player.tab.click("Undo")
+  expect player.color(bulge).a == 0
 }

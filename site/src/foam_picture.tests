@@ -1,4 +1,4 @@
-import test_tabs { css, wait }
+import test_tabs { TestColor, css, wait }
 import ./grids { scribbled }
 import ./playing { Player, play }
 import ./samples { level_at, level_count }
@@ -100,4 +100,39 @@ test "a cell that's shut off is still striped while the status tells of crowding
   expect striped_cells(player) == [upper_left] and player.red_cells().size == 2
   expect player.status() == "2 red bubbles are crowded: they touch too many others."
   expect player.tab.texts(css("#contacts")) == ["3 settled + 2 to a ? · 3 in the answer"]
+}
+
+test "a crowded bubble is red until the cell is let go" with test_tabs {
+  player = play(1)
+  player.drag([0, 5])
+  expect player.status() == "2 red bubbles are crowded: they touch too many others."
+  expect player.red_cells() == [0, 3]
+  player.click(player.cell(5))
+  expect player.status() == "3 cells still need a number."
+  expect player.red_cells() == []
+}
+
+test "two blank cells that are kept apart crowd a 1, though either could join its other neighbor"
+    with test_tabs {
+  player = play(2)
+  extra_dot = player.cell(7).plus(Point { y: player.level.grain() * 0.26 })
+  player.tab.click("Keep")
+  for (a, b) in [(7, 3), (7, 8)] { player.click(player.wall(a, b)) }
+  expect player.status() == "4 cells still need a number." and player.color(extra_dot).a < 255
+  player.click(player.wall(3, 8))
+  expect player.status() == "The red 1 is crowded: it touches 2 different bubbles."
+  expect player.red_cells() == [7]
+  expect player.color(extra_dot) == TestColor { r: 255, g: 107, b: 107, a: 255 }
+  expect player.tab.texts(css(".network li"))[4] == "A 1 has 2"
+}
+
+test "a number has a lit dot for each settled neighbor" with test_tabs {
+  player = play(3)
+  reach = player.level.grain() * 0.26
+  dots = [-90.0, 30.0, 150.0].map(
+    degrees => player.cell(6).plus(Point.at_angle(degrees.to_radians(), reach))
+  )
+  expect dots.map(dot => player.color(dot).a == 255) == [true, true, false]
+  player.drag([6, 7])
+  expect dots.all(dot => player.color(dot).a == 255)
 }

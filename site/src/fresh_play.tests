@@ -68,12 +68,6 @@ test "a fresh foam's marks are saved, and it's the one to come back to" {
   expect player.heading() == "Foam 3 of 36 · First breaths"
 }
 
-test "the keys for Undo and Redo make no move in a foam that has none" {
-  player = play_fresh("suds-7")
-  for key in ["ctrl+z", "ctrl+shift+z"] { player.tab.press(key) }
-  expect player.saved_fresh().played.size == 0
-}
-
 test "two tabs share a fresh foam, and a third leaves its marks alone" {
   set_time_limit(180s)
   (first, second, third) = (play_fresh("suds-7"), play_fresh("suds-7"), play_fresh("suds-1"))

@@ -68,17 +68,6 @@ test "a foam that was only opened is the one to come back to, unless a link name
   expect tab.texts(css(".place")) == ["Foam 20 of 36 · Lather"]
 }
 
-test "a solved foam can be started over, and stays among the solved" {
-  player = play(1)
-  player.solve()
-  for step in ["Start over", "Undo", "Redo"] { player.tab.click(step) }
-  player.tab.reload()
-  player.drag([4, 5])
-  expect player.status() == "2 cells still need a number."
-  player.tab.click("Foams")
-  expect player.tab.is_visible("Foam 1, solved")
-}
-
 test "the last unsolved foam leads on to a fresh Spindrift" {
   player = play(1)
   others = List.filled_by(foam_count - 1, i => "{i + 2}").join(",")

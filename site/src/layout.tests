@@ -159,3 +159,23 @@ test "in every window, a fresh foam's stage is in view and stays put until Next 
   player.solve_by_hints()
   expect player.tab.is_visible("Next foam") and measure_windows(player.tab) == at_start
 }
+
+test "the foam and its buttons fit the window" {
+  (width, height) = each((320, 700), (390, 800), (900, 700), (1280, 800), (1366, 625))
+  player = play(1)
+  player.tab.resize(width, height)
+  expect not player.tab.overflows_horizontally(css("html"))
+  toolbar = player.tab.bounding_box(css(".toolbar"))
+  expect toolbar.y + toolbar.height <= F64(height)
+}
+
+test "beside the side panels, the foam and its buttons are in view in a window of any height" {
+  set_time_limit(120s)
+  tab = play(1).tab
+  width = each(844, 1366)
+  for height in 390..1000 by 85 {
+    tab.resize(width, height)
+    (foam, toolbar) = (tab.bounding_box(css("#foam")), tab.bounding_box(css(".toolbar")))
+    expect foam.y >= 0.0 and foam.height >= 250.0 and toolbar.y + toolbar.height <= F64(height)
+  }
+}

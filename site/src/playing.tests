@@ -21,6 +21,8 @@ pub const blowing = "Blowing a fresh foam…"
 
 pub data Player { tab: BrowserTab, level: Level }
 
+// Most tests play foam 1. It's a 3 (cell 4) in a ring of 1s (cells 0, 1 and 3) and blanks, in
+// the order 0, 6, 1, 2, 3, 5.
 pub fn play(number: FoamNumber) -> Player {
   tab = open_tab("/?foam={number}")
   tab.set_frame_rate(5)

@@ -33,3 +33,11 @@ test "a drag, a key, a hint and a win all sound just while the sound is on, even
   expect player.tab.is_visible("Next foam")
   expect Speaker.play.calls.size == (if is_heard { 9 } else { 0 })
 }
+
+test "the sound stays off once it's turned off" {
+  tab = playing.play(1).tab
+  expect tab.attribute("Sound", "aria-pressed") == "true"
+  tab.click("Sound")
+  tab.reload()
+  expect tab.attribute("Sound", "aria-pressed") == "false"
+}
