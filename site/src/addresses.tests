@@ -86,19 +86,6 @@ test "a link that's copied during a search for single digits leads to the foam t
   expect tab.is_enabled("Start over")
 }
 
-test "finding a foam moves neither the focus nor the page, and leaves a dialog open" {
-  tab = open_tab("/?single-digits-from=suds-7")
-  tab.resize(360, 550)
-  tab.scroll_by(css("html"), 0.0, 100.0)
-  is_helping = each(false, true)
-  if is_helping { tab.click("How to play") } else { tab.focus("Keep") }
-  buttons = tab.bounding_boxes(css("button"))
-  expect tab.address() == "/?single-digits-from=suds-7"
-  wait(1s)
-  expect tab.address() == "/?fresh=suds-7" and tab.bounding_boxes(css("button")) == buttons
-  expect tab.is_focused(if is_helping { "Close" } else { "Keep" })
-}
-
 test "a message about a link stays until the next move, hint or change of foam" {
   set_time_limit(180s)
   player = play(1)
@@ -158,4 +145,9 @@ test "if the browser won't copy the link, it's shown, and moves no button"
     and not tab.overflows_horizontally(css("html"))
   player.solve(count: 1)
   expect player.status() == "8 cells still need a number."
+}
+
+test "an address that names no foam opens the first" {
+  tab = open_tab("/?foam={each("0", "37", "soap")}")
+  expect tab.texts(css(".place")) == ["Foam 1 of 36 · First breaths"]
 }

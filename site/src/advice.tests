@@ -1,4 +1,4 @@
-// The lessons and tips beside the foam, and the way on to the next one.
+// The lessons and tips beside the foam.
 import test_tabs { BrowserTab, css, open_tab, wait }
 
 with test_tabs

@@ -68,3 +68,13 @@ test "a solved foam gives no hint" {
 
   expect player.tab.is_disabled("Hint") and player.tab.stored(:local, "progress") == saved
 }
+
+test "a hint doesn't outlive its board, in another tab or on another foam" {
+  set_time_limit(120s)
+  (first, second) = (play(1), play(1))
+  first.tab.click("Hint")
+  second.drag([4, 2])
+  expect first.status() == "2 cells still need a number."
+  for step in ["Hint", "Foams", "Foam 2"] { first.tab.click(step) }
+  expect first.status() == "4 cells still need a number." and first.tab.is_visible("Hint")
+}

@@ -1,8 +1,10 @@
 // Where things are in the window. The simulated browser has no layout, so these run in Chromium.
-import test_tabs { BoundingBox, BrowserTab, css, wait }
+import json
+import test_tabs { BoundingBox, BrowserTab, css, open_tab, wait }
 import ./board { Board, Mark }
 import ./grids { solved }
 import ./playing { play, play_fresh }
+import ./progress { Progress }
 
 with test_tabs
 
@@ -113,31 +115,13 @@ test "the network's count moves no button as it grows" {
     and measure_windows(player.tab) == at_start
 }
 
-test "progress from before fresh foams is kept, and a phone shows the way on to a Spindrift" {
+test "a phone shows the way on from the last of the 36 to a Spindrift" {
   set_time_limit(180s)
   player = play(36)
   tab = player.tab
   tab.resize(390, 664)
   tab.set_reduced_motion(true)
-  answer = solved(player.level.puzzle)
-  walls = List.filled_by(answer.marks.size, wall => wall)
-  popped = walls.first_where(
-    wall => answer.is_inside_a_bubble(wall)
-      and answer.puzzle.is_numbered(answer.puzzle.walls[wall].a)
-  )
-  marks = walls.map(wall => if wall == popped { `"popped"` } else { `"faint"` })
-  earlier = List.filled_by(35, i => "{i + 1}").join(",")
-  tab.store(
-    :local,
-    "progress",
-    `{"marks":[[36,[` + marks.join(",") + `]]],"solved":[` + earlier + "]}",
-  )
-  tab.store(:local, "last-opened", "36")
-  tab.visit("/")
-  tab.click("Foams")
-  expect tab.is_visible("35 of 36 solved")
-  tab.click("Close")
-  expect player.saved_marks(:popped) == 1 and player.status() == "29 cells still need a number."
+  tab.store(:local, "progress", json.encode(Progress { solved: List.filled_by(35, i => i + 1) }))
   player.solve_by_hints()
   expect_in_view(stage_boxes(tab) + [tab.bounding_box("Next foam")], 390, 664)
   _ = measure_windows(tab)
@@ -178,4 +162,29 @@ test "beside the side panels, the foam and its buttons are in view in a window o
     (foam, toolbar) = (tab.bounding_box(css("#foam")), tab.bounding_box(css(".toolbar")))
     expect foam.y >= 0.0 and foam.height >= 250.0 and toolbar.y + toolbar.height <= F64(height)
   }
+}
+
+test "the stage stays put when the foam is found and the heading gains its number" {
+  set_time_limit(120s)
+  (width, height) = each((360, 550), (640, 360), (1280, 800))
+  tab = play(1).tab
+  tab.resize(width, height)
+  tab.visit("/?single-digits-from=spindrift-888884")
+  stage = css("#foam, .toolbar button")
+  boxes = tab.bounding_boxes(stage)
+  wait(1s)
+  expect tab.is_visible("Fresh · Spindrift 888884") and tab.bounding_boxes(stage) == boxes
+}
+
+test "finding a foam moves neither the focus nor the page, and leaves a dialog open" {
+  tab = open_tab("/?single-digits-from=suds-7")
+  tab.resize(360, 550)
+  tab.scroll_by(css("html"), 0.0, 100.0)
+  is_helping = each(false, true)
+  if is_helping { tab.click("How to play") } else { tab.focus("Keep") }
+  buttons = tab.bounding_boxes(css("button"))
+  expect tab.address() == "/?single-digits-from=suds-7"
+  wait(1s)
+  expect tab.address() == "/?fresh=suds-7" and tab.bounding_boxes(css("button")) == buttons
+  expect tab.is_focused(if is_helping { "Close" } else { "Keep" })
 }

@@ -1,5 +1,5 @@
-// Which foam opens.
-import test_tabs { wait }
+// Which foam a visit comes back to.
+import test_tabs { css, wait }
 import ./playing { play }
 
 with test_tabs
@@ -21,4 +21,13 @@ test "a foam that a search's link found is the one to come back to only once it 
   tab.visit("/")
   expect player.heading() == "Fresh · Froth 6"
   expect player.status() == "20 cells still need a number."
+}
+
+test "a foam that was only opened is the one to come back to, unless a link names another" {
+  tab = play(1).tab
+  for step in ["Foams", "Foam 21"] { tab.click(step) }
+  tab.visit("/")
+  expect tab.texts(css(".place")) == ["Foam 21 of 36 · Froth"]
+  tab.visit("/?foam=20")
+  expect tab.texts(css(".place")) == ["Foam 20 of 36 · Lather"]
 }

@@ -1,6 +1,6 @@
 // Steps for page tests, which speak of cells and walls where a tab needs pixels.
 import json
-import test_tabs { BrowserTab, TestColor, css, open_tab, wait }
+import test_tabs { BrowserTab, TestColor, css, open_blank_tab, open_tab, wait }
 import ./board { Board, Mark }
 import ./catalog { FoamNumber }
 import ./cursor { Heading }
@@ -35,6 +35,15 @@ pub fn play_fresh(slug: Str, browser: Str = "tab") -> Player {
   tab.set_frame_rate(5)
   wait(1s)
   Player { tab, level: samples.fresh_level(slug) }
+}
+
+// Opens a foam in a browser that has saved these marks for it, as the first release wrote them.
+pub fn return_to(foam: Int, marks: [Text]) -> BrowserTab {
+  quoted = marks.map(mark => "\"{mark}\"").join(",")
+  tab = open_blank_tab()
+  tab.store(:local, "progress", `{"marks":[[` + "{foam},[{quoted}]" + `]],"solved":[2,3]}`)
+  tab.visit("/?foam={foam}")
+  tab
 }
 
 // How far a place is from the top left corner of a canvas that's this wide, in CSS pixels.

@@ -31,6 +31,7 @@ test "a foam that has rounded out still shows its solution" {
   film = rounding.film
   expect roundness(film) > roundness(before)
   for skin in film.skins {
+    // The picture ends at 1.04, just outside the foam's square.
     expect film.outlines(skin)
       .all(outline => outline.all(bead => max(bead.x.abs(), bead.y.abs()) < 1.04))
     neighbors = neighbors_of(level.puzzle, answer, skin.bubble)

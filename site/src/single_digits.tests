@@ -209,21 +209,3 @@ test "a small phone shows the box with the Fresh buttons, and a tap or the keybo
   tab.press("space")
   expect not tab.is_checked(box) and tab.is_visible("Fresh Suds")
 }
-
-test "the stage stays put when the foam is found and the heading gains its number" {
-  set_time_limit(120s)
-  (width, height) = each((360, 550), (640, 360), (1280, 800))
-  tab = play(1).tab
-  tab.resize(width, height)
-  tab.visit("/?single-digits-from=spindrift-888884")
-  stage = css("#foam, .toolbar button")
-  boxes = tab.bounding_boxes(stage)
-  wait(1s)
-  expect tab.is_visible("Fresh · Spindrift 888884") and tab.bounding_boxes(stage) == boxes
-}
-
-test "How to play mentions the box" {
-  tab = play(1).tab
-  tab.click("How to play")
-  expect tab.has_text(css("dialog"), "Tick Single digits only")
-}

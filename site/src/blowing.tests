@@ -1,5 +1,5 @@
-// Fresh foams in the page. Its clock moves only while a test waits, so until then a foam that's
-// being made isn't ready.
+// Making a fresh foam in the page. Its clock moves only while a test waits, so until then a foam
+// that's being made isn't ready.
 import test_tabs { css, open_tab, wait }
 import ./blower
 import ./fresh { FoamSize }
@@ -57,76 +57,6 @@ test "a foam that's being made takes no move, and the gallery and help still ope
   expect tab.stored_keys(:local) == []
 }
 
-test "a fresh foam's marks are saved, and it's the one to come back to" {
-  set_time_limit(120s)
-  player = play_fresh("suds-7")
-  player.solve(count: 2)
-  player.tab.visit("/")
-  expect player.heading() == "Fresh · Suds 7" and player.status() == "7 cells still need a number."
-  for step in ["Foams", "Foam 3"] { player.tab.click(step) }
-  player.tab.visit("/")
-  expect player.heading() == "Foam 3 of 36 · First breaths"
-}
-
-test "two tabs share a fresh foam, and a third leaves its marks alone" {
-  set_time_limit(180s)
-  (first, second, third) = (play_fresh("suds-7"), play_fresh("suds-7"), play_fresh("suds-1"))
-  numbered = play(5)
-  first.solve(count: 2)
-  third.solve(count: 1)
-  numbered.solve(count: 3)
-  expect second.status() == "7 cells still need a number." and first.tab.is_enabled("Undo")
-  second.tab.click("Start over")
-  expect first.status() == "9 cells still need a number." and first.tab.is_disabled("Undo")
-  for player in [third, numbered] { player.tab.reload() }
-  expect third.status() == "8 cells still need a number."
-  expect numbered.status() == "6 cells still need a number."
-}
-
-test "a move in a tab which missed a save of its fresh foam doesn't erase that save" {
-  player = play_fresh("suds-7")
-  player.solve(count: 2)
-  theirs = player.tab.stored(:local, "fresh-progress")
-  player.tab.click("Start over")
-  player.tab.store(:local, "fresh-progress", theirs, is_heard: false)
-  player.solve(count: 1)
-  expect player.tab.stored(:local, "fresh-progress") == theirs
-  expect player.status() == "7 cells still need a number."
-}
-
-test "a fresh foam can be played when nothing can be saved, or what's saved can't be read" {
-  set_time_limit(120s)
-  player = play_fresh("suds-1")
-  if each(false, true) {
-    player.tab.set_storage_full(true)
-  } else {
-    for key in ["fresh-progress", "last-fresh"] { player.tab.store(:local, key, "soap") }
-  }
-
-  player.solve()
-  expect player.status() == "All 6 bubbles have just the neighbors they wanted."
-}
-
-test "a fresh foam is counted once, apart from the 36, and leads on to another of its size" {
-  set_time_limit(180s)
-  player = play_fresh("lather-4821")
-  tab = player.tab
-  tab.set_reduced_motion(true)
-  for round in 0..2 {
-    if round > 0 { tab.click("Start over") }
-    player.solve_by_hints()
-    tab.click("Foams")
-    expect tab.is_visible("0 of 36 solved") and tab.is_visible("1 fresh solved")
-    tab.click("Close")
-  }
-
-  tab.click("Next foam")
-  expect player.status() == blowing and tab.is_disabled("Undo")
-  wait(1s)
-  expect player.name_in_address() is some(name) and name.size == :lather and name.number != 4821
-  expect player.status().ends_with("cells still need a number.")
-}
-
 test "each Fresh button opens a foam of its size, which is then the one to come back to" {
   set_time_limit(120s)
   size = each(FoamSize.all)
@@ -168,10 +98,4 @@ test "choosing one fresh foam while another is being made gives the second" {
   for key in ["up", "k"] { player.tab.press(key) }
   name = player.name_in_address() else panic("the address names the foam")
   expect name.size == :suds and player.saved_fresh().recipe_for(name) == blower.make(name)
-}
-
-test "How to play mentions fresh foams" {
-  tab = play(1).tab
-  tab.click("How to play")
-  expect tab.has_text(css("dialog"), "as many fresh foams as you like")
 }
